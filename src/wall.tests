@@ -1,0 +1,32 @@
+const door = Opening { kind: :door, left: 2, bottom: 0, width: 3, height: 2 }
+
+fn window(left: Position, bottom: Position, width: Length, height: Length) -> Opening {
+  Opening { kind: :window, left, bottom, width, height }
+}
+
+test "a wall is solid everywhere but in its openings" {
+  wall = Wall(8, 3, [door, window(6, 1, 1, 1)])
+  var picture = List<Text>()
+  for y in reverse -1..4 {
+    var line = ""
+    for x in -1..9 {
+      line.add(if wall.is_solid(x, y) { "#" } else { "." })
+    }
+
+    picture.push(line)
+  }
+
+  expect picture.join(" ") == ".......... .########. .##...#.#. .##...###. .........."
+}
+
+test "an opening may reach the wall's edges, but not pass them" {
+  expect Wall(5, 2, [door]).openings == [door]
+  expect Wall(4, 2, [door]) fails :outside(_)
+  expect Wall(5, 1, [door]) fails :outside(_)
+}
+
+test "openings may touch, but not overlap" {
+  expect Wall(9, 9, [door, window(5, 0, 2, 2), window(0, 0, 2, 2), window(2, 2, 3, 1)]).width == 9
+  expect Wall(9, 9, [door, window(4, 1, 2, 2)]) fails :overlap(_, _)
+  expect Wall(9, 9, [window(3, 1, 1, 1), door]) fails :overlap(_, _)
+}
