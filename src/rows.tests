@@ -1,0 +1,60 @@
+import ./lattice { Point }
+import ./wall { Opening }
+
+// Lattices whose lines miss the bottom rows of a short wall, with row 0's lap even and odd.
+const even_lap = Lattice { radius: 50, rising: 50, falling: 50 }
+const odd_lap = Lattice { radius: 50, rising: 51, falling: 51 }
+
+// Writes a row with one letter for each brick: L, S, D for dark, or the width of a cut one.
+fn spell(wall: Wall, bond_name: Str, lattice: Lattice, y: Int) -> Text {
+  pattern = Bond.read(bond_name) else panic("not a bond")
+  var letters = ""
+  for brick in lay_row(wall, pattern, lattice, y) {
+    letters.add(match brick.kind {
+      :stretcher => "L"
+      :header => "S"
+      :dark_header => "D"
+      :three_quarter | :closer => "{brick.kind.width}"
+    })
+  }
+
+  letters
+}
+
+test "a row follows the bond, with three-quarter bricks to make the lap" {
+  plain = Wall(22, 2, [])
+  expect spell(plain, "LS", even_lap, 0) == "LSLSLSL"
+  expect spell(plain, "LS", even_lap, 1) == "3LSLSL3"
+  expect spell(plain, "L/S", even_lap, 0) == "LLLLLS"
+  expect spell(plain, "L/S", even_lap, 1) == "3SSSSSSSS3"
+}
+
+test "the bond slides by one unit to suit the lattice" {
+  expect spell(Wall(23, 1, []), "LS", odd_lap, 0) == "3SSLSLSL"
+}
+
+test "a narrow pier has a closer only if it's one unit wide" {
+  widths = [1, 2, 3, 4, 5, 6, 7]
+  expect widths.map(width => spell(Wall(width, 1, []), "L", even_lap, 0)).join(" ")
+    == "1 S 3 L S3 LS L3"
+  expect widths.map(width => spell(Wall(width, 1, []), "L", odd_lap, 0)).join(" ")
+    == "1 S 3 L 3S 33 3SS"
+}
+
+test "a dark header takes half of a stretcher, and the bond carries on" {
+  lattice = Lattice.around(Point { x: 10, y: 0 }, 6)
+  expect spell(Wall(24, 1, []), "L", lattice, 0) == "LDSLLDSL"
+}
+
+test "a dark header near an edge is laid whole or not at all" {
+  lattice = Lattice.around(Point { x: 4, y: 0 }, 3)
+  expect spell(Wall(10, 1, []), "L", lattice, 0) == "1DSSD1"
+  expect spell(Wall(8, 1, []), "L", lattice, 0) == "1DS3"
+}
+
+test "the bond picks up after a door, and bridges its corners" {
+  with_door = Wall(22, 3, [Opening { kind: :door, left: 6, bottom: 0, width: 6, height: 2 }])
+  expect spell(with_door, "LS", even_lap, 0) == "LSLSL"
+  expect spell(with_door, "LS", even_lap, 1) == "333L3"
+  expect spell(with_door, "LS", even_lap, 2) == "LLSLSSL"
+}
