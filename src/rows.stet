@@ -56,12 +56,12 @@ fn prefers_header(wall: Wall, bond: Bond, lattice: Lattice, x: Int, y: Int) -> B
 fn next_kind(wall: Wall, bond: Bond, lattice: Lattice, x: Int, y: Int) -> Kind {
   require wall.is_solid(x, y)
 
+  room = room_ahead(wall, x, y)
   if is_dark(wall, lattice, x, y) { return :dark_header }
-  if is_dark(wall, lattice, x + 1, y) { return :closer }
+  if room == 1 or is_dark(wall, lattice, x + 1, y) { return :closer }
   if is_dark(wall, lattice, x + 2, y) { return :header }
 
-  match (room_ahead(wall, x, y), is_on_lap(lattice, x, y)) {
-    (1, _) => :closer
+  match (room, is_on_lap(lattice, x, y)) {
     (2, _) => :header
     (3, _) => :three_quarter
     (4, false) => :stretcher

@@ -58,3 +58,8 @@ test "the bond picks up after a door, and bridges its corners" {
   expect spell(with_door, "LS", even_lap, 1) == "333L3"
   expect spell(with_door, "LS", even_lap, 2) == "LLSLSSL"
 }
+
+test "no brick crosses a slit to reach a dark header" {
+  slit = Opening { kind: :window, left: 1, bottom: 0, width: 1, height: 1 }
+  expect spell(Wall(4, 1, [slit]), "L", Lattice.around(Point { x: 5, y: 0 }, 3), 0) == "1D"
+}
