@@ -1,0 +1,147 @@
+// Draws a plan as an SVG elevation, with a table of its bricks.
+import markup
+import ./plan { Plan }
+import ./rows { Brick, Kind }
+import ./wall { Opening, Wall }
+
+// These are in pixels.
+const unit = 12
+const margin = 56
+const wall_top = 84
+const ruler_height = 64
+const line_height = 24
+const table_width = 360
+const min_page_width = 680
+
+const mortar = "#e6dcc8"
+const ink = "#33291f"
+
+// Bricks vary a little, as they do from a kiln. Cut ones are paler, so that they're easy to find.
+fn shades(kind: Kind) -> [Str; 4] {
+  match kind {
+    :stretcher | :header => ["#b9583a", "#c06242", "#b25237", "#c46a47"]
+    :three_quarter | :closer => ["#dc9160", "#df9968", "#d98c5c", "#de9564"]
+    :dark_header => ["#2c2f3b", "#343645", "#272932", "#373643"]
+  }
+}
+
+fn shade(brick: Brick, y: Int) -> Str {
+  mixed = (u32.wrap(brick.left) *% 0x9e3779b1) ^ (u32.wrap(y) *% 0x85ebca6b)
+  shades(brick.kind)[(mixed *% 0xc2b2ae35) >> 30]
+}
+
+fn page_x(x: Int) -> Int { margin + x * unit }
+fn page_y(wall: Wall, y: Int) -> Int { wall_top + (wall.height - y) * unit }
+
+// The bricks keep the wall's own units, so that their places can be read from the file.
+fn draw_bricks(plan: Plan) -> Html {
+  var bricks: Html = ""
+  for y, row in plan.rows {
+    for brick in row {
+      bricks.add(
+        "<rect class='{brick.kind.name}' x='{brick.left}' y='{y}' width='{brick.kind.width}' height='1' fill='{shade(brick, y)}'/>\n"
+      )
+    }
+  }
+
+  """
+    <g transform='translate({page_x(0)} {page_y(plan.wall, 0)}) scale({unit} -{unit})' stroke='{mortar}' stroke-width='0.13'>
+    {bricks}</g>
+    """
+}
+
+fn draw_opening(wall: Wall, opening: Opening) -> Html {
+  x = page_x(opening.left)
+  y = page_y(wall, opening.top())
+  width = opening.width * unit
+  height = opening.height * unit
+
+  // A window is split into panes, and a door into planks.
+  (fill, bar_color, columns, tiers) = match opening.kind {
+    :window => ("#b7d0da", "#fffdf6", opening.width.ceil_div(5), opening.height.ceil_div(5))
+    :door => ("#4f7561", "#3a5848", opening.width.ceil_div(2), 1)
+  }
+
+  var bars = ""
+  for column in 1..columns {
+    bars.add("M{x + width * column / columns} {y + 2}v{height - 4}")
+  }
+
+  for tier in 1..tiers { bars.add("M{x + 2} {y + height * tier / tiers}h{width - 4}") }
+
+  """
+    <g><title>{opening.text()}</title>
+    <rect x='{x + 3}' y='{y + 3}' width='{width - 6}' height='{height - 6}' fill='{fill}' stroke='{bar_color}' stroke-width='5'/>
+    <path d='{bars}' stroke='{bar_color}' stroke-width='2'/></g>\n
+    """
+}
+
+// Numbers the height up the left side and the length along the ground.
+fn draw_rulers(wall: Wall) -> Html {
+  ground = page_y(wall, 0)
+  var ticks = "", labels: Html = ""
+  for x in 0..=wall.width by 4 {
+    ticks.add("M{page_x(x)} {ground + 5}v5")
+    if x % 8 == 0 {
+      labels.add("<text x='{page_x(x)}' y='{ground + 23}' text-anchor='middle'>{x}</text>\n")
+    }
+  }
+
+  for y in 4..=wall.height by 4 {
+    ticks.add("M{margin - 9} {page_y(wall, y)}h5")
+    labels.add("<text x='{margin - 13}' y='{page_y(wall, y) + 4}' text-anchor='end'>{y}</text>\n")
+  }
+
+  """
+    <path d='M{margin - 16} {ground + 2}H{page_x(wall.width) + 16}' stroke='{ink}' stroke-width='3'/>
+    <path d='{ticks}' stroke='{ink}'/>
+    <g font-size='11'>{labels}</g>
+    """
+}
+
+fn draw_table_line(y: Int, color: Str, cut: Str, count: Int) -> Html {
+  """
+    <text x='{margin + 64}' y='{y}'>{color}</text><text x='{margin + 120}' y='{y}'>{cut}</text><text x='{margin + table_width}' y='{y}' text-anchor='end'>{count.with_commas()}</text>\n
+    """
+}
+
+fn draw_table(plan: Plan, top: Int) -> Html {
+  var lines: Html = "", y = top, total = 0
+  for kind in Kind.all {
+    count = plan.count(kind)
+    lines.add(
+      "<rect x='{margin}' y='{y - 11}' width='{kind.width * unit}' height='{unit}' fill='{shades(kind)[0]}'/>"
+    )
+    lines.add(draw_table_line(y, kind.color, kind.cut, count))
+    total += count
+    y += line_height
+  }
+
+  """
+    {lines}<path d='M{margin} {y - 15}h{table_width}' stroke='{ink}'/>
+    <g font-weight='bold'>{draw_table_line(y + 3, "all", "pieces", total)}</g>
+    """
+}
+
+pub fn draw(plan: Plan) -> Text {
+  wall = plan.wall
+  table_top = page_y(wall, 0) + ruler_height
+  width = max(page_x(wall.width) + margin, min_page_width)
+  height = table_top + Kind.all.size * line_height + 36
+  title = plan.complete_diamonds.with_noun("complete diamond", "complete diamonds")
+  openings = wall.openings.map(opening => draw_opening(wall, opening))
+
+  page: Html = """
+    <svg xmlns='http://www.w3.org/2000/svg' width='{width}' height='{height}' viewBox='0 0 {width} {height}' font-family='Georgia, serif' font-size='14' fill='{ink}'>
+    <title>Diamonds in a brick wall</title>
+    <rect width='{width}' height='{height}' fill='#faf6ec'/>
+    <text x='{margin}' y='42' font-size='22'>{title}</text>
+    <text x='{margin}' y='66'>Wall {wall.width} by {wall.height} quarter bricks, bond {plan.bond.text()}, diamonds of {plan.lattice.radius + 1} headers a side</text>
+    {draw_bricks(plan)}
+    {openings}{draw_rulers(wall)}
+    {draw_table(plan, table_top)}
+    </svg>\n
+    """
+
+  page.xml()
+}
