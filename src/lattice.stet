@@ -13,8 +13,19 @@ pub data Point { x: Int, y: Int }
 pub data Lattice { radius: Radius, rising: Int, falling: Int }
   where 0 <= rising < 2 * radius and 0 <= falling < 2 * radius and rising % 2 == falling % 2
 
+// Whether a point is midway between two rising lines, and midway between two falling ones.
+pub spec fn Lattice.has_center(self, x: Int, y: Int) -> Bool {
+  (x - y + @radius - @rising) % (2 * @radius) == 0
+    and (x + y + @radius - @falling) % (2 * @radius) == 0
+}
+
 // Returns the shift that has a diamond centered on this point.
 pub fn Lattice.around(center: Point, radius: Radius) -> Lattice {
+  claim result.radius == radius
+  claim every other: Lattice {
+    if other.radius == radius { other.has_center(center.x, center.y) == (other == result) }
+  }
+
   Lattice {
     radius,
     rising: (center.x - center.y + radius).floor_mod(2 * radius),
@@ -22,9 +33,37 @@ pub fn Lattice.around(center: Point, radius: Radius) -> Lattice {
   }
 }
 
+pub spec fn Lattice.passes_through(self, x: Int, y: Int) -> Bool {
+  (x - y - @rising) % (2 * @radius) == 0 or (x + y - @falling) % (2 * @radius) == 0
+}
+
 // Whether a dark header starts at x in row y, if the wall has room for it.
 pub fn Lattice.has_header(self, x: Int, y: Int) -> Bool {
+  claim result == @passes_through(x, y)
+
   (x - y).floor_mod(2 * @radius) == @rising or (x + y).floor_mod(2 * @radius) == @falling
+}
+
+// A diamond's headers are those that are `radius` steps from its center, counting across and up.
+pub spec fn is_on_outline(center_x: Int, center_y: Int, radius: Int, x: Int, y: Int) -> Bool {
+  (x - center_x).abs() + (y - center_y).abs() == radius
+}
+
+pub spec fn has_room_for_diamond(wall: Wall, center_x: Int, center_y: Int, radius: Int) -> Bool {
+  every x: Int {
+    every y: Int {
+      if is_on_outline(center_x, center_y, radius, x, y) {
+        wall.needs_brick(x, y) and wall.needs_brick(x + 1, y)
+      }
+    }
+  }
+}
+
+// The diamonds that are counted are made of the lattice's own headers, so they do come out dark.
+pub proof fn outline_is_on_lattice(lattice: Lattice, center_x: Int, center_y: Int, x: Int, y: Int) {
+  require lattice.has_center(center_x, center_y),
+    is_on_outline(center_x, center_y, lattice.radius, x, y)
+  claim lattice.passes_through(x, y)
 }
 
 // The shortest and longest distances from a position to those in low..=high.
@@ -32,17 +71,50 @@ fn distances(position: Int, low: Int, high: Int) -> (Int, Int) {
   (max(max(low - position, position - high), 0), max(position - low, high - position))
 }
 
-// A diamond's headers are those that are `radius` steps from its center, counting across and up.
-// The opening takes one of them unless it's wholly nearer than that, or wholly farther.
+// An opening takes one of a diamond's headers unless it's wholly inside the outline or outside it.
 fn breaks_outline(opening: Opening, center: Point, radius: Radius) -> Bool {
+  claim result == any x in opening.left - 1..opening.left + opening.width {
+    any y in opening.bottom..opening.bottom + opening.height {
+      is_on_outline(center.x, center.y, radius, x, y)
+    }
+  }
+
   // A header that starts just left of the opening still reaches into it.
   (near_x, far_x) = distances(center.x, opening.left - 1, opening.right() - 1)
   (near_y, far_y) = distances(center.y, opening.bottom, opening.top() - 1)
+
+  // This is a header that it takes, if there's any.
+  spec across = min(far_x, radius - near_y)
+  spec up = radius - across
+  spec hit_x = if opening.left - 1 <= center.x + across < opening.right() {
+    center.x + across
+  } else {
+    center.x - across
+  }
+
+  spec hit_y = if opening.bottom <= center.y + up < opening.top() {
+    center.y + up
+  } else {
+    center.y - up
+  }
+
+  prove if near_x + near_y <= radius <= far_x + far_y {
+    is_on_outline(center.x, center.y, radius, hit_x, hit_y)
+  }
+
   near_x + near_y <= radius <= far_x + far_y
 }
 
 // Whether the wall has room for every header of the diamond that's centered here.
 pub fn is_complete(wall: Wall, center: Point, radius: Radius) -> Bool {
+  claim result == has_room_for_diamond(wall, center.x, center.y, radius)
+
+  // If the diamond passes an edge of the wall, one of its tips does.
+  prove is_on_outline(center.x, center.y, radius, center.x - radius, center.y)
+  prove is_on_outline(center.x, center.y, radius, center.x + radius, center.y)
+  prove is_on_outline(center.x, center.y, radius, center.x, center.y - radius)
+  prove is_on_outline(center.x, center.y, radius, center.x, center.y + radius)
+
   radius <= center.x <= wall.width - 2 - radius
     and radius <= center.y <= wall.height - 1 - radius
     and not wall.openings.any(opening => breaks_outline(opening, center, radius))

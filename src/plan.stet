@@ -1,8 +1,10 @@
 // A whole wall, laid brick by brick.
 import ./bond { Bond }
 import ./lattice { Lattice, Radius }
-import ./rows { Brick, Kind, lay_row }
-import ./shift { best_shift }
+import ./rows {
+  Brick, Kind, cuts_only_at_edges, fills_exactly, follows_lattice, has_joint, lay_row,
+}
+import ./shift { best_shift, diamonds_in }
 import ./wall { Wall }
 
 pub type Plan {
@@ -12,8 +14,25 @@ pub type Plan {
   pub readonly complete_diamonds: Size,
   pub readonly rows: List<List<Brick>>,  // from the bottom up
 }
+  claim @rows.size == @wall.height
+  claim every y, row in @rows { fills_exactly(row, @wall, y) }
+  claim every y, row in @rows { follows_lattice(row, @wall, @lattice, y) }
+  claim every y, row in @rows { cuts_only_at_edges(row, @wall, y) }
+
+  // No vertical joint stands on another.
+  claim every y in 1..@rows.size {
+    every x: Int { not (has_joint(@rows[y], x) and has_joint(@rows[y - 1], x)) }
+  }
+
+  // No other shift has more complete diamonds.
+  claim @complete_diamonds == diamonds_in(@wall, @lattice)
+  claim every other: Lattice {
+    if other.radius == @lattice.radius { diamonds_in(@wall, other) <= @complete_diamonds }
+  }
 
 pub fn Plan.new(take wall: Wall, take bond: Bond, radius: Radius) -> Plan {
+  claim result.wall == old wall and result.lattice.radius == radius
+
   choice = best_shift(wall, radius)
   var laid = List<List<Brick>>()
   for y in 0..wall.height { laid.push(lay_row(wall, bond, choice.lattice, y)) }

@@ -20,7 +20,7 @@ fn Plan.has_joint(self, x: Int, y: Int) -> Bool {
 }
 
 fn Plan.has_dark(self, x: Int, y: Int) -> Bool {
-  @rows.get(y) is some(row) and row.has(Brick { left: x, kind: :dark_header })
+  @rows.get(y) is some(row) and row.any(brick => brick.left == x and brick.kind == :dark_header)
 }
 
 test "rows are exact, joints never align, and cuts are at edges" (

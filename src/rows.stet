@@ -5,7 +5,7 @@
 // at an edge.
 import ./bond { Bond }
 import ./lattice { Lattice }
-import ./wall { Wall }
+import ./wall { Position, Wall }
 
 pub table Kind  | width: Int | color: Str | cut: Str {
   stretcher     | 4          | "red"      | "whole stretcher"
@@ -15,14 +15,47 @@ pub table Kind  | width: Int | color: Str | cut: Str {
   dark_header   | 2          | "dark"     | "whole header"
 }
 
-pub data Brick { left: Int, kind: Kind }
+pub data Brick { left: Position, kind: Kind }
 
 pub fn Brick.right(self) -> Int { @left + @kind.width }
+
+// Each solid unit of the row is in just one brick, and no other unit is in any.
+pub spec fn fills_exactly(row: [Brick], wall: Wall, y: Int) -> Bool {
+  every x: Int {
+    row.count(brick => brick.left <= x < brick.left + brick.kind.width)
+      == Int(wall.needs_brick(x, y))
+  }
+}
+
+// Whether two of the row's bricks meet at x.
+pub spec fn has_joint(row: [Brick], x: Int) -> Bool {
+  row.any(brick => brick.left + brick.kind.width == x) and row.any(brick => brick.left == x)
+}
+
+// The dark bricks are whole headers, in just those places on the lattice that have room for one.
+pub spec fn follows_lattice(row: [Brick], wall: Wall, lattice: Lattice, y: Int) -> Bool {
+  row.all(brick => (brick.kind.color == "dark") == (brick.kind == :dark_header))
+    and row.all(brick => brick.kind != :dark_header or brick.kind.width == 2)
+    and every x in 0..wall.width {
+      row.has(Brick { left: x, kind: :dark_header })
+        == (lattice.passes_through(x, y) and wall.needs_brick(x, y) and wall.needs_brick(x + 1, y))
+    }
+}
+
+pub spec fn cuts_only_at_edges(row: [Brick], wall: Wall, y: Int) -> Bool {
+  every brick in row {
+    brick.kind.width is 2 | 4
+      or not wall.needs_brick(brick.left - 1, y)
+      or not wall.needs_brick(brick.left + brick.kind.width, y)
+  }
+}
 
 // The lap follows the lattice, so that both ends of every dark header are on it.
 fn is_on_lap(lattice: Lattice, x: Int, y: Int) -> Bool { (x + y + lattice.falling) % 2 == 0 }
 
 fn is_dark(wall: Wall, lattice: Lattice, x: Int, y: Int) -> Bool {
+  claim if result { is_on_lap(lattice, x, y) }
+
   lattice.has_header(x, y) and wall.has_room_for_header(x, y)
 }
 
@@ -31,6 +64,10 @@ const look_ahead = 6
 
 // The distance from x to the next edge, up to look_ahead.
 fn room_ahead(wall: Wall, x: Int, y: Int) -> Int {
+  claim 0 <= result <= look_ahead
+  claim every at in x..x + result { wall.is_solid(at, y) }
+  claim result == look_ahead or not wall.is_solid(x + result, y)
+
   var room = 0
   while room < look_ahead and wall.is_solid(x + room, y) { room += 1 }
   room
@@ -55,6 +92,13 @@ fn prefers_header(wall: Wall, bond: Bond, lattice: Lattice, x: Int, y: Int) -> B
 // edge is a single unit.
 fn next_kind(wall: Wall, bond: Bond, lattice: Lattice, x: Int, y: Int) -> Kind {
   require wall.is_solid(x, y)
+  claim every at in x..x + result.width { wall.is_solid(at, y) }
+  claim if wall.is_solid(x + result.width, y) { is_on_lap(lattice, x + result.width, y) }
+  claim (result == :dark_header) == is_dark(wall, lattice, x, y)
+  claim every at in x + 1..x + result.width { not is_dark(wall, lattice, at, y) }
+  claim if result is :closer | :three_quarter {
+    not is_on_lap(lattice, x, y) or not wall.is_solid(x + result.width, y)
+  }
 
   room = room_ahead(wall, x, y)
   if is_dark(wall, lattice, x, y) { return :dark_header }
@@ -73,8 +117,27 @@ fn next_kind(wall: Wall, bond: Bond, lattice: Lattice, x: Int, y: Int) -> Kind {
 
 // Returns the bricks of row y, from left to right.
 pub fn lay_row(wall: Wall, bond: Bond, lattice: Lattice, y: Int) -> List<Brick> {
+  claim fills_exactly(result, wall, y)
+  claim every x: Int {
+    if has_joint(result, x) { (x + y + lattice.falling) % 2 == 0 }
+  }
+
+  claim follows_lattice(result, wall, lattice, y)
+  claim cuts_only_at_edges(result, wall, y)
+
   var bricks = List<Brick>(), x = 0
   while x < wall.width {
+    invariant every at: Int {
+      bricks.count(brick => brick.left <= at < brick.left + brick.kind.width)
+        == Int(at < x and wall.is_solid(at, y))
+    }
+
+    invariant if wall.is_solid(x - 1, y) and wall.is_solid(x, y) { is_on_lap(lattice, x, y) }
+    invariant every at in 0..wall.width {
+      bricks.has(Brick { left: at, kind: :dark_header })
+        == (at < x and is_dark(wall, lattice, at, y))
+    }
+
     if wall.is_solid(x, y) {
       brick = Brick { left: x, kind: next_kind(wall, bond, lattice, x, y) }
       bricks.push(brick)

@@ -60,8 +60,16 @@ pub fn Wall.new(width: Length, height: Length, take openings: List<Opening>) -> 
   Wall { width, height, openings }
 }
 
-// Whether the unit square at x in row y has to be brick.
+// Whether the unit square at x in row y is in the wall, and in none of its openings.
+pub spec fn Wall.needs_brick(self, x: Int, y: Int) -> Bool {
+  0 <= x < @width and 0 <= y < @height and every opening in @openings {
+    not (0 <= x - opening.left < opening.width and 0 <= y - opening.bottom < opening.height)
+  }
+}
+
 pub fn Wall.is_solid(self, x: Int, y: Int) -> Bool {
+  claim result == @needs_brick(x, y)
+
   0 <= x < @width and 0 <= y < @height and not @openings.any(opening => opening.covers(x, y))
 }
 
