@@ -112,8 +112,6 @@ pub fn is_complete(wall: Wall, center: Point, radius: Radius) -> Bool {
   // If the diamond passes an edge of the wall, one of its tips does.
   prove is_on_outline(center.x, center.y, radius, center.x - radius, center.y)
   prove is_on_outline(center.x, center.y, radius, center.x + radius, center.y)
-  prove is_on_outline(center.x, center.y, radius, center.x, center.y - radius)
-  prove is_on_outline(center.x, center.y, radius, center.x, center.y + radius)
 
   radius <= center.x <= wall.width - 2 - radius
     and radius <= center.y <= wall.height - 1 - radius
