@@ -24,7 +24,51 @@ pub fn Opening.covers(self, x: Int, y: Int) -> Bool {
   @left <= x < @right() and @bottom <= y < @top()
 }
 
+spec fn Opening.takes(self, x: Int, y: Int) -> Bool {
+  0 <= x - @left < @width and 0 <= y - @bottom < @height
+}
+
+spec fn share_a_square(first: Opening, second: Opening) -> Bool {
+  any x: Int {
+    any y: Int { first.takes(x, y) and second.takes(x, y) }
+  }
+}
+
+spec fn Opening.is_within(self, width: Int, height: Int) -> Bool {
+  every x: Int {
+    every y: Int {
+      if @takes(x, y) { 0 <= x < width and 0 <= y < height }
+    }
+  }
+}
+
+// Each opening lies in a wall of this size, and no unit square is in two of them.
+spec fn openings_fit(openings: [Opening], width: Int, height: Int) -> Bool {
+  every at, opening in openings {
+    opening.is_within(width, height)
+      and every earlier in 0..at { not share_a_square(openings[earlier], opening) }
+  }
+}
+
+fn Opening.sticks_out(self, width: Length, height: Length) -> Bool {
+  claim result == not @is_within(width, height)
+
+  // If any of its squares is outside, the top right one is.
+  prove @takes(@right() - 1, @top() - 1)
+
+  @right() > width or @top() > height
+}
+
 fn Opening.overlaps(self, other: Opening) -> Bool {
+  claim result == share_a_square(self, other)
+
+  // If they share any square, they share this one.
+  spec x = max(@left, other.left)
+  spec y = max(@bottom, other.bottom)
+  prove if x < min(@right(), other.right()) and y < min(@top(), other.top()) {
+    @takes(x, y) and other.takes(x, y)
+  }
+
   @left < other.right()
     and other.left < @right()
     and @bottom < other.top()
@@ -45,13 +89,29 @@ pub type Wall {
   pub readonly height: Length,
   pub readonly openings: List<Opening>,
 }
+  claim openings_fit(@openings, @width, @height)
 
 pub type WallError = outside(Opening) | overlap(Opening, Opening)
 
 // Openings may touch each other and the wall's edges, but may not cross them.
 pub fn Wall.new(width: Length, height: Length, take openings: List<Opening>) -> Wall {
+  claim succeeds == openings_fit(old openings, width, height)
+  claim if succeeds {
+    result.width == width and result.height == height and result.openings == old openings
+  }
+
+  // A refusal names openings that are really at fault.
+  claim if fails WallError.outside(opening) {
+    (old openings).has(opening) and not opening.is_within(width, height)
+  }
+
+  claim if fails WallError.overlap(first, second) {
+    share_a_square(first, second)
+      and any at, opening in old openings { opening == second and (old openings)[..at].has(first) }
+  }
+
   for at, opening in openings {
-    if opening.right() > width or opening.top() > height { fail WallError.outside(opening) }
+    if opening.sticks_out(width, height) { fail WallError.outside(opening) }
     if openings[..at].first_where(earlier => earlier.overlaps(opening)) is some(earlier) {
       fail WallError.overlap(earlier, opening)
     }
@@ -62,9 +122,7 @@ pub fn Wall.new(width: Length, height: Length, take openings: List<Opening>) -> 
 
 // Whether the unit square at x in row y is in the wall, and in none of its openings.
 pub spec fn Wall.needs_brick(self, x: Int, y: Int) -> Bool {
-  0 <= x < @width and 0 <= y < @height and every opening in @openings {
-    not (0 <= x - opening.left < opening.width and 0 <= y - opening.bottom < opening.height)
-  }
+  0 <= x < @width and 0 <= y < @height and every opening in @openings { not opening.takes(x, y) }
 }
 
 pub fn Wall.is_solid(self, x: Int, y: Int) -> Bool {

@@ -30,3 +30,11 @@ test "openings may touch, but not overlap" {
   expect Wall(9, 9, [door, window(4, 1, 2, 2)]) fails :overlap(_, _)
   expect Wall(9, 9, [window(3, 1, 1, 1), door]) fails :overlap(_, _)
 }
+
+test "openings are compared whatever their order, and whatever comes between them" {
+  across = window(0, 2, 5, 1)
+  upright = window(2, 0, 1, 5)  // They cross, though neither has a corner inside the other.
+  apart = window(7, 7, 1, 1)
+  (first, second) = each((across, upright), (upright, across), (across, across))
+  expect Wall(9, 9, [first, apart, second]) fails WallError.overlap(first, second)
+}
