@@ -2,7 +2,8 @@
 import ./bond { Bond }
 import ./lattice { Lattice, Radius }
 import ./rows {
-  Brick, Kind, cuts_only_at_edges, fills_exactly, follows_lattice, has_joint, lay_row,
+  Brick, Kind, closers_only_by_dark, cuts_only_at_edges, fills_exactly, follows_lattice, has_joint,
+  lay_row,
 }
 import ./shift { best_shift, diamonds_in }
 import ./wall { Wall }
@@ -18,6 +19,7 @@ pub type Plan {
   claim every y, row in @rows { fills_exactly(row, @wall, y) }
   claim every y, row in @rows { follows_lattice(row, @wall, @lattice, y) }
   claim every y, row in @rows { cuts_only_at_edges(row, @wall, y) }
+  claim every row in @rows { closers_only_by_dark(row) }
 
   // No vertical joint stands on another.
   claim every y in 1..@rows.size {

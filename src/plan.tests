@@ -44,6 +44,26 @@ test "rows are exact, joints never align, and cuts are at edges" (
   }
 }
 
+test "a closer is between an edge and a dark header, or is a whole pier" (
+  sample: WallSample,
+  pattern: SampleBond,
+  radius: SmallRadius,
+) {
+  laid = plan_for(sample, pattern, radius)
+  for y, row in laid.rows {
+    for brick in row {
+      if brick.kind != :closer { continue }
+      x = brick.left
+      match (laid.wall.is_solid(x - 1, y), laid.wall.is_solid(x + 1, y)) {
+        (false, false) => {}
+        (true, false) => expect laid.has_dark(x - 2, y)
+        (false, true) => expect laid.has_dark(x + 1, y)
+        (true, true) => panic("a closer is away from the edges")
+      }
+    }
+  }
+}
+
 test "the diamonds that are reported can be found in the bricks" (
   sample: WallSample,
   pattern: SampleBond,

@@ -50,6 +50,20 @@ pub spec fn cuts_only_at_edges(row: [Brick], wall: Wall, y: Int) -> Bool {
   }
 }
 
+spec fn Brick.meets(self, next: Brick) -> Bool { @left + @kind.width == next.left }
+
+// Only a dark header may be next to a closer. A closer also touches an edge, as every cut brick
+// does, so it's either between an edge and a dark header, or a pier by itself.
+pub spec fn closers_only_by_dark(row: [Brick]) -> Bool {
+  every first in row {
+    every second in row {
+      if first.meets(second) and (first.kind.width == 1 or second.kind.width == 1) {
+        first.kind == :dark_header or second.kind == :dark_header
+      }
+    }
+  }
+}
+
 // The lap follows the lattice, so that both ends of every dark header are on it.
 fn is_on_lap(lattice: Lattice, x: Int, y: Int) -> Bool { (x + y + lattice.falling) % 2 == 0 }
 
@@ -124,6 +138,7 @@ pub fn lay_row(wall: Wall, bond: Bond, lattice: Lattice, y: Int) -> List<Brick> 
 
   claim follows_lattice(result, wall, lattice, y)
   claim cuts_only_at_edges(result, wall, y)
+  claim closers_only_by_dark(result)
 
   var bricks = List<Brick>(), x = 0
   while x < wall.width {
@@ -136,6 +151,12 @@ pub fn lay_row(wall: Wall, bond: Bond, lattice: Lattice, y: Int) -> List<Brick> 
     invariant every at in 0..wall.width {
       bricks.has(Brick { left: at, kind: :dark_header })
         == (at < x and is_dark(wall, lattice, at, y))
+    }
+
+    invariant every brick in bricks {
+      brick.right() <= x
+        and wall.is_solid(brick.left, y)
+        and brick.kind == next_kind(wall, bond, lattice, brick.left, y)
     }
 
     if wall.is_solid(x, y) {
