@@ -19,6 +19,21 @@ pub spec fn Lattice.has_center(self, x: Int, y: Int) -> Bool {
     and (x + y + @radius - @falling) % (2 * @radius) == 0
 }
 
+// The centers stand in columns, and in rows, that are one radius apart.
+pub proof fn centers_are_in_line(lattice: Lattice, x: Int, y: Int) {
+  require lattice.has_center(x, y)
+  claim (2 * x - lattice.falling - lattice.rising) % (2 * lattice.radius) == 0
+  claim (2 * y - lattice.falling + lattice.rising) % (2 * lattice.radius) == 0
+}
+
+// One diagonal has a center in each of those columns and rows.
+pub proof fn diagonal_has_centers(lattice: Lattice, step: Int) {
+  claim lattice.has_center(
+    (lattice.falling + lattice.rising) / 2 + (step + 1) * lattice.radius,
+    (lattice.falling - lattice.rising) / 2 + step * lattice.radius,
+  )
+}
+
 // Returns the shift that has a diamond centered on this point.
 pub fn Lattice.around(center: Point, radius: Radius) -> Lattice {
   claim result.radius == radius

@@ -5,7 +5,7 @@ import ./rows {
   Brick, Kind, closers_only_by_dark, cuts_only_at_edges, fills_exactly, follows_lattice, has_joint,
   lay_row,
 }
-import ./shift { best_shift, diamonds_in }
+import ./shift { best_shift, diamonds_in, has_middle_diamond, is_best_centered }
 import ./wall { Wall }
 
 pub type Plan {
@@ -31,6 +31,9 @@ pub type Plan {
   claim every other: Lattice {
     if other.radius == @lattice.radius { diamonds_in(@wall, other) <= @complete_diamonds }
   }
+
+  claim is_best_centered(@wall, @lattice)
+  claim if @complete_diamonds == 0 { has_middle_diamond(@wall, @lattice) }
 
 pub fn Plan.new(take wall: Wall, take bond: Bond, radius: Radius) -> Plan {
   claim result.wall == old wall and result.lattice.radius == radius

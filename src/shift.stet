@@ -1,5 +1,8 @@
 // Chooses where the lattice lies on the wall.
-import ./lattice { Lattice, Point, Radius, has_room_for_diamond, is_complete }
+import ./lattice {
+  Lattice, Point, Radius, centers_are_in_line, diagonal_has_centers, has_room_for_diamond,
+  is_complete,
+}
 import ./wall { Wall }
 
 pub data Choice { lattice: Lattice, complete_diamonds: Size }
@@ -21,7 +24,7 @@ pub spec fn diamonds_in(wall: Wall, lattice: Lattice) -> Int {
 // Counts the complete diamonds of each shift that has any. A diamond's center belongs to just one
 // shift, so one pass over the wall scores them all.
 fn score_shifts(wall: Wall, radius: Radius) -> Map<Lattice, Size> {
-  claim every lattice, _ in result { lattice.radius == radius }
+  claim every lattice, score in result { lattice.radius == radius and score > 0 }
   claim every lattice: Lattice {
     if lattice.radius == radius { (result.get(lattice) else 0) == diamonds_in(wall, lattice) }
   }
@@ -52,13 +55,85 @@ fn score_shifts(wall: Wall, radius: Radius) -> Map<Lattice, Size> {
   scores
 }
 
+// How far the middle of a header at x is from the middle of the wall, in half units.
+spec fn off_across(wall: Wall, x: Int) -> Int { (2 * x + 2 - wall.width).abs() }
+spec fn off_up(wall: Wall, y: Int) -> Int { (2 * y + 1 - wall.height).abs() }
+
+// The distance from n to the nearest multiple of `spacing`.
+fn distance_to_multiple(n: Int, spacing: Int) -> Int {
+  require spacing > 0
+  claim every other: Int {
+    if (other - n) % spacing == 0 { result <= other.abs() }
+  }
+
+  past = n.floor_mod(spacing)
+  min(past, spacing - past)
+}
+
+// The distance from the middle of the wall to the nearest column of diamonds, in half units.
+fn distance_across(lattice: Lattice, wall: Wall) -> Int {
+  claim every center: Point {
+    if lattice.has_center(center.x, center.y) { result <= off_across(wall, center.x) }
+  } by {
+    centers_are_in_line(lattice, center.x, center.y)
+  }
+
+  claim any x: Int {
+    any y: Int { lattice.has_center(x, y) and result == off_across(wall, x) }
+  }
+
+  offset = lattice.falling + lattice.rising + 2 - wall.width
+
+  // These are the columns on either side of the middle.
+  proof diagonal_has_centers(lattice, -offset.floor_div(2 * lattice.radius) - 1)
+  proof diagonal_has_centers(lattice, -offset.floor_div(2 * lattice.radius) - 2)
+
+  distance_to_multiple(offset, 2 * lattice.radius)
+}
+
+// The same, to the nearest row of diamonds.
+fn distance_up(lattice: Lattice, wall: Wall) -> Int {
+  claim every center: Point {
+    if lattice.has_center(center.x, center.y) { result <= off_up(wall, center.y) }
+  } by {
+    centers_are_in_line(lattice, center.x, center.y)
+  }
+
+  claim any x: Int {
+    any y: Int { lattice.has_center(x, y) and result == off_up(wall, y) }
+  }
+
+  offset = lattice.falling - lattice.rising + 1 - wall.height
+
+  // These are the rows on either side of the middle.
+  proof diagonal_has_centers(lattice, -offset.floor_div(2 * lattice.radius))
+  proof diagonal_has_centers(lattice, -offset.floor_div(2 * lattice.radius) - 1)
+
+  distance_to_multiple(offset, 2 * lattice.radius)
+}
+
 // How far the middle of the wall is from the lattice's nearest lines of symmetry, in half units.
-// Those run through the middle of each header where the lattice's lines cross.
-fn distance_off_center(lattice: Lattice, wall: Wall) -> Int {
-  spacing = 2 * lattice.radius
-  across = (lattice.falling + lattice.rising + 2 - wall.width).floor_mod(spacing)
-  up = (lattice.falling - lattice.rising + 1 - wall.height).floor_mod(spacing)
-  min(across, spacing - across) + min(up, spacing - up)
+// Those run through the centers of its diamonds.
+pub fn distance_off_center(lattice: Lattice, wall: Wall) -> Int {
+  distance_across(lattice, wall) + distance_up(lattice, wall)
+}
+
+// No shift with as many complete diamonds is nearer to being symmetric about the wall's middle.
+pub spec fn is_best_centered(wall: Wall, lattice: Lattice) -> Bool {
+  every other: Lattice {
+    if other.radius == lattice.radius and diamonds_in(wall, other) == diamonds_in(wall, lattice) {
+      distance_off_center(lattice, wall) <= distance_off_center(other, wall)
+    }
+  }
+}
+
+// A diamond is at the middle of the wall, to within the half unit that may be left over.
+pub spec fn has_middle_diamond(wall: Wall, lattice: Lattice) -> Bool {
+  any x: Int {
+    any y: Int {
+      lattice.has_center(x, y) and off_across(wall, x) <= 1 and off_up(wall, y) <= 1
+    }
+  }
 }
 
 // Returns the shift with the most complete diamonds, and of several, the best centered.
@@ -68,6 +143,9 @@ pub fn best_shift(wall: Wall, radius: Radius) -> Choice {
   claim every other: Lattice {
     if other.radius == radius { diamonds_in(wall, other) <= result.complete_diamonds }
   }
+
+  claim is_best_centered(wall, result.lattice)
+  claim if result.complete_diamonds == 0 { has_middle_diamond(wall, result.lattice) }
 
   choices =
     score_shifts(wall, radius).map((lattice, score) => Choice { lattice, complete_diamonds: score })

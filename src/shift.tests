@@ -46,6 +46,62 @@ test "the winner has the most diamonds that the model can find" (
   expect choice.complete_diamonds == most
 }
 
+// The model: mirrors the lattice's headers about lines ever farther from the wall's middle, until
+// they look the same. The distances are in half units.
+fn distance_slowly(wall: Wall, lattice: Lattice) -> Int {
+  var across = 0, up = 0
+  while not [-across, across].any(by => mirrors(lattice, (x, y) => (wall.width + by - 2 - x, y))) {
+    across += 1
+  }
+
+  while not [-up, up].any(by => mirrors(lattice, (x, y) => (x, wall.height + by - 1 - y))) {
+    up += 1
+  }
+
+  across + up
+}
+
+fn mirrors(lattice: Lattice, reflect: fn(Int, Int) -> (Int, Int)) -> Bool {
+  for y in 0..2 * lattice.radius {
+    for x in 0..2 * lattice.radius {
+      (image_x, image_y) = reflect(x, y)
+      if lattice.has_header(x, y) != lattice.has_header(image_x, image_y) { return false }
+    }
+  }
+
+  true
+}
+
+test "no shift that the model scores as high is nearer to being symmetric" (
+  sample: WallSample,
+  radius: SmallRadius,
+) {
+  built = sample.wall()
+  choice = best_shift(built, radius)
+  distance = distance_slowly(built, choice.lattice)
+  for y in 0..radius {
+    for x in 0..2 * radius {
+      if count_slowly(built, radius, x, y) == choice.complete_diamonds {
+        expect distance <= distance_slowly(built, Lattice.around(Point { x, y }, radius))
+      }
+    }
+  }
+}
+
+test "a wall with no exact middle has its diamond half a unit off" {
+  lattice = best_shift(Wall(17, 14, []), 5).lattice
+  centers = [Point { x: 7, y: 6 }, Point { x: 8, y: 6 }, Point { x: 7, y: 7 }, Point { x: 8, y: 7 }]
+  expect centers.any(center => Lattice.around(center, 5) == lattice)
+}
+
+test "a diamond that a door pushes aside stays as near to symmetric as it can" {
+  // A diamond fits at x = 12, 13 or 14. The columns of diamonds are 5 apart, and the middle of
+  // the wall is half a unit right of the one at x = 9.
+  door = Opening { kind: :door, left: 0, bottom: 0, width: 7, height: 11 }
+  expect best_shift(Wall(21, 11, [door]), 5)
+    == Choice { lattice: Lattice.around(Point { x: 14, y: 5 }, 5), complete_diamonds: 1 }
+}
+
 test "of several equal shifts, the one in the middle wins" {
   expect best_shift(Wall(16, 13, []), 5)
     == Choice { lattice: Lattice.around(Point { x: 7, y: 6 }, 5), complete_diamonds: 1 }
