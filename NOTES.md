@@ -19,7 +19,7 @@
 - If no shift leaves a diamond complete, the wall is still drawn, with one diamond centered on it and a warning on standard error. The exit code is 0.
 - The bond starts at the wall's left end and runs on behind the openings. Every other row is moved along by about half its repeat, and always by an odd number, so even a bond of only stretchers laps by a quarter.
 - Cut bricks are three quarters long, and drawn paler. A one-quarter closer is only used between an edge and a dark header, or for a pier that's one unit wide.
-- Where a stretcher and a header would both do, the row takes the one that bridges the corner of an opening. A dark header, a nearby edge or a second corner can still put a joint in line with the opening's side.
+- Where a stretcher and a header would both do, the row takes the one that bridges the corner of an opening. A dark header, a nearby edge or a second corner can still put a joint in line with the opening's side. A stretcher isn't split for a corner that can't be bridged.
 - Openings may touch each other and the wall's edges. Lintels, and whether the wall would stand, are left to the builder.
 - The counts are of pieces in the face of the wall, with nothing for waste or for a second leaf.
 - No number may be over 1,000,000,000, so that nothing overflows. The whole picture is held in memory.

@@ -92,11 +92,20 @@ fn is_at_corner(wall: Wall, x: Int, y: Int) -> Bool {
   [y - 1, y + 1].any(row => wall.is_solid(x - 1, row) != wall.is_solid(x, row))
 }
 
+// Whether the row has a corner at x, and a stretcher could be laid across it. A dark header leaves
+// no way to, and nor does an edge that would be left with a closer.
+fn can_bridge(wall: Wall, lattice: Lattice, x: Int, y: Int) -> Bool {
+  wall.is_solid(x, y)
+    and is_at_corner(wall, x, y)
+    and not is_dark(wall, lattice, x, y)
+    and room_ahead(wall, x, y) != 3
+}
+
 // Decides between the two whole bricks where either would do. The bond has the say, except that a
 // brick should bridge the corner of an opening, where a joint would carry on the line of its side.
 fn prefers_header(wall: Wall, bond: Bond, lattice: Lattice, x: Int, y: Int) -> Bool {
   if is_at_corner(wall, x + 2, y) { return false }
-  if wall.is_solid(x + 4, y) and is_at_corner(wall, x + 4, y) { return true }
+  if can_bridge(wall, lattice, x + 4, y) { return true }
 
   slide = lattice.falling % 2  // This puts the bond's joints on the lap.
   bond.has_joint(x + 2 - slide, y)

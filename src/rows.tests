@@ -63,3 +63,14 @@ test "no brick crosses a slit to reach a dark header" {
   slit = Opening { kind: :window, left: 1, bottom: 0, width: 1, height: 1 }
   expect spell(Wall(4, 1, [slit]), "L", Lattice.around(Point { x: 5, y: 0 }, 3), 0) == "1D"
 }
+
+test "a stretcher isn't split for a corner that can't be bridged" {
+  // The corner is at x = 8. A dark header starts there in one wall, and a cut brick in the other.
+  long_window = Opening { kind: :window, left: 8, bottom: 1, width: 8, height: 1 }
+  lattice = Lattice.around(Point { x: 28, y: 0 }, 20)
+  expect spell(Wall(16, 2, [long_window]), "L", lattice, 0) == "LLDSL"
+  expect spell(Wall(11, 2, [Opening { ..long_window, width: 3 }]), "L", even_lap, 0) == "LL3"
+
+  // With neither in the way, it is split.
+  expect spell(Wall(16, 2, [long_window]), "L", even_lap, 0) == "LSLSL"
+}
