@@ -81,6 +81,8 @@ pub const flemish = Bond.read("LS") else panic("LS is a bond")
 
 // Whether the bond's letters put a joint at x in row y.
 pub spec fn Bond.asks_for_joint(self, x: Int, y: Int) -> Bool {
+  claim if result { (x + y) % 2 == 0 }
+
   rows = @name.parts('/')
   letters = rows[y.floor_mod(rows.size)]
   length = length_of(letters)
@@ -93,7 +95,6 @@ pub spec fn Bond.asks_for_joint(self, x: Int, y: Int) -> Bool {
 // it, and as every face has an even width, it keeps the joints of neighboring rows apart.
 pub fn Bond.has_joint(self, x: Int, y: Int) -> Bool {
   claim result == @asks_for_joint(x, y)
-  claim if result { (x + y) % 2 == 0 }
   claim if not result and (x + y) % 2 == 0 {
     @asks_for_joint(x - 2, y) and @asks_for_joint(x + 2, y)
   }

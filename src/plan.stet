@@ -2,8 +2,8 @@
 import ./bond { Bond }
 import ./lattice { Lattice, Radius }
 import ./rows {
-  Brick, Kind, closers_only_by_dark, cuts_only_at_edges, fills_exactly, follows_lattice, has_joint,
-  lay_row,
+  Brick, Kind, adds_no_joint, bridges_corners, closers_only_by_dark, cuts_only_at_edges,
+  drops_no_joint, fills_exactly, follows_lattice, has_joint, lay_row,
 }
 import ./shift { best_shift, diamonds_in, has_middle_diamond, is_best_centered }
 import ./wall { Wall }
@@ -20,6 +20,9 @@ pub type Plan {
   claim every y, row in @rows { follows_lattice(row, @wall, @lattice, y) }
   claim every y, row in @rows { cuts_only_at_edges(row, @wall, y) }
   claim every row in @rows { closers_only_by_dark(row) }
+  claim every y, row in @rows { adds_no_joint(row, @wall, @bond, @lattice, y) }
+  claim every y, row in @rows { drops_no_joint(row, @wall, @bond, @lattice, y) }
+  claim every y, row in @rows { bridges_corners(row, @wall, y) }
 
   // No vertical joint stands on another.
   claim every y in 1..@rows.size {
@@ -36,7 +39,7 @@ pub type Plan {
   claim if @complete_diamonds == 0 { has_middle_diamond(@wall, @lattice) }
 
 pub fn Plan.new(take wall: Wall, take bond: Bond, radius: Radius) -> Plan {
-  claim result.wall == old wall and result.lattice.radius == radius
+  claim result.wall == old wall and result.bond == old bond and result.lattice.radius == radius
 
   choice = best_shift(wall, radius)
   var laid = List<List<Brick>>()

@@ -87,6 +87,83 @@ test "the diamonds that are reported can be found in the bricks" (
   expect found == laid.complete_diamonds
 }
 
+// Each face is long if it's true.
+type Faces = List<Bool> where 1 <= it.size <= 6
+type BondRows = List<Faces> where 1 <= it.size <= 3
+
+fn bond_of(pattern: BondRows) -> Bond {
+  name = pattern.map(faces => faces.map(is_long => if is_long { "L" } else { "S" }).join(""))
+  Bond.read(name.join("/")) else panic("not a bond")
+}
+
+// The model: lays a row's faces end to end, from before the wall's left end until past `width`.
+fn joints_of(pattern: BondRows, y: Int, slide: Int, width: Int) -> Set<Int> {
+  widths = pattern[y % pattern.size].map(is_long => if is_long { 4 } else { 2 })
+  var moved = 0
+  if y % 2 == 1 {
+    moved = 1
+    while 2 * (moved + 2) <= widths.sum() { moved += 2 }
+  }
+
+  var joints = Set<Int>(), x = slide + moved - widths.sum()
+  while x < width {
+    for face in widths {
+      joints.add(x)
+      x += face
+    }
+  }
+
+  joints
+}
+
+fn Plan.has_corner(self, x: Int, y: Int) -> Bool {
+  [y - 1, y + 1].any(row => @wall.is_solid(x - 1, row) != @wall.is_solid(x, row))
+}
+
+fn Plan.touches_dark(self, x: Int, y: Int) -> Bool { @has_dark(x - 2, y) or @has_dark(x, y) }
+
+fn Plan.is_near_edge(self, x: Int, y: Int) -> Bool {
+  [-4, -3, -2, 1, 2, 3].any(by => not @wall.is_solid(x + by, y))
+}
+
+test "joints leave the bond only by a dark header, an edge or a corner that's bridged" (
+  sample: WallSample,
+  pattern: BondRows,
+  radius: SmallRadius,
+) {
+  laid = Plan(sample.wall(), bond_of(pattern), radius)
+  for y in 0..laid.wall.height {
+    wanted = joints_of(pattern, y, laid.lattice.rising % 2, laid.wall.width)
+    for x in 1..laid.wall.width {
+      if not laid.wall.has_room_for_header(x - 1, y) or laid.is_near_edge(x, y) { continue }
+      if laid.touches_dark(x, y) {
+        expect laid.has_joint(x, y)
+      } else if [-2, 0, 2].any(by => laid.has_corner(x + by, y) and not laid.has_joint(x + by, y)) {
+        continue
+      } else {
+        expect laid.has_joint(x, y) == wanted.has(x)
+      }
+    }
+  }
+}
+
+test "a corner is bridged, unless a dark header, an edge or a second corner is in the way" (
+  sample: WallSample,
+  pattern: BondRows,
+  radius: SmallRadius,
+) {
+  laid = Plan(sample.wall(), bond_of(pattern), radius)
+  for y in 0..laid.wall.height {
+    for x in 1..laid.wall.width {
+      if laid.has_corner(x, y) and laid.has_joint(x, y) {
+        expect laid.touches_dark(x, y)
+          or laid.is_near_edge(x, y)
+          or [-2, 2].any(by => laid.has_corner(x + by, y) and not laid.has_joint(x + by, y))
+      }
+    }
+  }
+}
+
 test "bricks are counted by kind" {
   // From the bottom up, the rows are SDS, 1DD1, DSD, 1DD1 and SDS.
   laid = Plan(Wall(6, 5, []), bond.flemish, 2)

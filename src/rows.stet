@@ -64,6 +64,60 @@ pub spec fn closers_only_by_dark(row: [Brick]) -> Bool {
   }
 }
 
+// Whether the side of an opening ends just above or below x in row y.
+spec fn has_corner(wall: Wall, x: Int, y: Int) -> Bool {
+  wall.needs_brick(x - 1, y - 1) != wall.needs_brick(x, y - 1)
+    or wall.needs_brick(x - 1, y + 1) != wall.needs_brick(x, y + 1)
+}
+
+// Whether the brick has to be where it is, whatever the bond says. That's so of a dark header, a
+// cut brick, and a stretcher with the corner of an opening at its middle.
+spec fn is_forced(brick: Brick, wall: Wall, y: Int) -> Bool {
+  brick.kind == :dark_header
+    or brick.kind.width is 1 | 3
+    or brick.kind.width == 4 and has_corner(wall, brick.left + 2, y)
+}
+
+// The bond slides by one unit if its joints would otherwise miss the ends of the dark headers.
+spec fn wants_joint(bond: Bond, lattice: Lattice, x: Int, y: Int) -> Bool {
+  bond.asks_for_joint(x - lattice.falling % 2, y)
+}
+
+// The row has a joint that the bond lacks only beside a brick that's forced.
+pub spec fn adds_no_joint(row: [Brick], wall: Wall, bond: Bond, lattice: Lattice, y: Int) -> Bool {
+  every first in row {
+    every second in row {
+      if first.meets(second) and not wants_joint(bond, lattice, second.left, y) {
+        is_forced(first, wall, y) or is_forced(second, wall, y)
+      }
+    }
+  }
+}
+
+// A brick lies across a joint of the bond only if it's forced, or is a pier by itself.
+pub spec fn drops_no_joint(row: [Brick], wall: Wall, bond: Bond, lattice: Lattice, y: Int) -> Bool {
+  every brick in row {
+    every x in brick.left + 1..brick.left + brick.kind.width {
+      if wants_joint(bond, lattice, x, y) {
+        is_forced(brick, wall, y)
+          or not wall.needs_brick(brick.left - 1, y)
+            and not wall.needs_brick(brick.left + brick.kind.width, y)
+      }
+    }
+  }
+}
+
+// A joint carries on the line of an opening's side only beside a brick that's forced.
+pub spec fn bridges_corners(row: [Brick], wall: Wall, y: Int) -> Bool {
+  every first in row {
+    every second in row {
+      if first.meets(second) and has_corner(wall, second.left, y) {
+        is_forced(first, wall, y) or is_forced(second, wall, y)
+      }
+    }
+  }
+}
+
 // The lap follows the lattice, so that both ends of every dark header are on it.
 fn is_on_lap(lattice: Lattice, x: Int, y: Int) -> Bool { (x + y + lattice.falling) % 2 == 0 }
 
@@ -87,8 +141,9 @@ fn room_ahead(wall: Wall, x: Int, y: Int) -> Int {
   room
 }
 
-// Whether the side of an opening ends just above or below x in row y.
 fn is_at_corner(wall: Wall, x: Int, y: Int) -> Bool {
+  claim result == has_corner(wall, x, y)
+
   [y - 1, y + 1].any(row => wall.is_solid(x - 1, row) != wall.is_solid(x, row))
 }
 
@@ -111,6 +166,19 @@ fn prefers_header(wall: Wall, bond: Bond, lattice: Lattice, x: Int, y: Int) -> B
   bond.has_joint(x + 2 - slide, y)
 }
 
+// Whether a brick that starts on the lap at x will be forced: by the lattice, by an edge that's
+// three units on, or by a corner that a stretcher can bridge.
+spec fn forces_brick(wall: Wall, lattice: Lattice, x: Int, y: Int) -> Bool {
+  has_room = wall.needs_brick(x + 1, y)
+  if has_room and lattice.passes_through(x, y) { return true }
+  if not has_room or not wall.needs_brick(x + 2, y) { return false }
+
+  not wall.needs_brick(x + 3, y)
+    or has_corner(wall, x + 2, y)
+      and not lattice.passes_through(x + 2, y)
+      and (not wall.needs_brick(x + 4, y) or wall.needs_brick(x + 5, y))
+}
+
 // Chooses the brick that starts at x. A closer is weak, so it's only used where the gap beside an
 // edge is a single unit.
 fn next_kind(wall: Wall, bond: Bond, lattice: Lattice, x: Int, y: Int) -> Kind {
@@ -121,6 +189,26 @@ fn next_kind(wall: Wall, bond: Bond, lattice: Lattice, x: Int, y: Int) -> Kind {
   claim every at in x + 1..x + result.width { not is_dark(wall, lattice, at, y) }
   claim if result is :closer | :three_quarter {
     not is_on_lap(lattice, x, y) or not wall.is_solid(x + result.width, y)
+  }
+
+  // If it ends at a joint that's off the bond or at a corner, either it or the next brick is
+  // forced.
+  claim if is_on_lap(lattice, x, y) and forces_brick(wall, lattice, x, y) {
+    is_forced(Brick { left: x, kind: result }, wall, y)
+  }
+
+  claim if wall.is_solid(x + result.width, y)
+      and (not wants_joint(bond, lattice, x + result.width, y)
+        or has_corner(wall, x + result.width, y)) {
+    is_forced(Brick { left: x, kind: result }, wall, y)
+      or forces_brick(wall, lattice, x + result.width, y)
+  }
+
+  claim every at in x + 1..x + result.width {
+    if wants_joint(bond, lattice, at, y) {
+      is_forced(Brick { left: x, kind: result }, wall, y)
+        or not is_on_lap(lattice, x, y) and not wall.is_solid(x + result.width, y)
+    }
   }
 
   room = room_ahead(wall, x, y)
@@ -148,6 +236,9 @@ pub fn lay_row(wall: Wall, bond: Bond, lattice: Lattice, y: Int) -> List<Brick> 
   claim follows_lattice(result, wall, lattice, y)
   claim cuts_only_at_edges(result, wall, y)
   claim closers_only_by_dark(result)
+  claim adds_no_joint(result, wall, bond, lattice, y)
+  claim drops_no_joint(result, wall, bond, lattice, y)
+  claim bridges_corners(result, wall, y)
 
   var bricks = List<Brick>(), x = 0
   while x < wall.width {
@@ -167,6 +258,17 @@ pub fn lay_row(wall: Wall, bond: Bond, lattice: Lattice, y: Int) -> List<Brick> 
         and wall.is_solid(brick.left, y)
         and brick.kind == next_kind(wall, bond, lattice, brick.left, y)
     }
+
+    invariant every brick in bricks {
+      if brick.right() == x
+          and wall.is_solid(x, y)
+          and (not wants_joint(bond, lattice, x, y) or has_corner(wall, x, y)) {
+        is_forced(brick, wall, y) or forces_brick(wall, lattice, x, y)
+      }
+    }
+
+    invariant adds_no_joint(bricks, wall, bond, lattice, y) and bridges_corners(bricks, wall, y)
+    invariant drops_no_joint(bricks, wall, bond, lattice, y)
 
     if wall.is_solid(x, y) {
       brick = Brick { left: x, kind: next_kind(wall, bond, lattice, x, y) }
