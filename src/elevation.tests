@@ -1,4 +1,5 @@
 import ./bond
+import ./page { Area, Page, Shape, read_page }
 import ./samples { WallSample }
 
 fn attribute(line: Str, name: Str) -> Str {
@@ -37,4 +38,66 @@ test "the picture has each brick of the plan, and counts what it shows" (sample:
   }
 
   expect texts.has("all pieces {counts.sum()}")
+}
+
+fn page_of(wall: Wall) -> Page { read_page(draw(Plan(wall, bond.flemish, 3))) }
+
+// Where a part of the wall belongs on the page, with the wall upright and its left end on the left.
+fn area_of(wall: Wall, left: Int, bottom: Int, width: Int, height: Int) -> Area {
+  ground = wall_top + wall.height * unit
+  Area {
+    left: F64(margin + left * unit),
+    top: F64(ground - (bottom + height) * unit),
+    right: F64(margin + (left + width) * unit),
+    bottom: F64(ground - bottom * unit),
+  }
+}
+
+fn face_of(wall: Wall) -> Area { area_of(wall, 0, 0, wall.width, wall.height) }
+
+fn Shape.is_brick(self) -> Bool { @attribute("class") != "" }
+
+test "each brick is at its place on the page, with the wall upright" (sample: WallSample) {
+  laid = Plan(sample.wall(), bond.flemish, 3)
+  var expected = List<(Text, Area)>()
+  for y, row in laid.rows {
+    for brick in row {
+      expected.push((brick.kind.name, area_of(laid.wall, brick.left, y, brick.kind.width, 1)))
+    }
+  }
+
+  bricks = read_page(draw(laid)).shapes.filter(shape => shape.is_brick())
+  expect bricks.map(shape => (shape.attribute("class"), shape.area)) == expected
+
+  // The mortar shows every joint, and hides little of a brick.
+  for shape in bricks { expect 1.0 <= shape.stroke_width <= F64(unit) / 4.0 }
+}
+
+test "each opening fills its hole, and paints nothing outside it" (sample: WallSample) {
+  wall = sample.wall()
+  shapes = page_of(wall).shapes
+  for opening in wall.openings {
+    hole = area_of(wall, opening.left, opening.bottom, opening.width, opening.height)
+    parts = shapes.filter(shape => shape.group_title == opening.text())
+    expect parts.any(part => part.form == :rect and part.painted().holds(hole.grown(-1.0)))
+    for part in parts { expect hole.holds(part.painted()) }
+  }
+}
+
+test "nothing else is drawn over the wall, and nothing is off the page" (sample: WallSample) {
+  wall = sample.wall()
+  drawn = page_of(wall)
+  expect drawn.area.holds(face_of(wall))
+  expect drawn.shapes[0].area == drawn.area  // This is the paper, and it's painted first.
+  for shape in drawn.shapes[1..] {
+    expect drawn.area.holds(shape.painted())
+    if shape.is_brick() or wall.openings.any(opening => opening.text() == shape.group_title) {
+      continue
+    }
+
+    // A label stands on its anchor, and is about as high as its font.
+    letter_height = if shape.form == :label { shape.attribute("font-size").to_float() } else { 0.0 }
+    top = shape.painted().top - (letter_height else panic("a label has no size"))
+    expect not face_of(wall).overlaps(Area { ..shape.painted(), top })
+  }
 }

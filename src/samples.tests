@@ -2,7 +2,7 @@
 // are common.
 import ./wall { Opening, Wall }
 
-pub data OpeningSample { left: u8, bottom: u8, width: u8, height: u8 }
+pub data OpeningSample { left: u8, bottom: u8, width: u8, height: u8, may_be_door: Bool }
 pub data WallSample { width: u8, height: u8, openings: [OpeningSample?; 4] }
 
 pub fn WallSample.wall(self) -> Wall {
@@ -14,7 +14,7 @@ pub fn WallSample.wall(self) -> Wall {
     left = Int(sample.left) % width
     bottom = Int(sample.bottom) % height
     opening = Opening {
-      kind: :window,
+      kind: if bottom == 0 and sample.may_be_door { :door } else { :window },
       left,
       bottom,
       width: 1 + Int(sample.width) % (width - left),
