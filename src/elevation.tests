@@ -101,3 +101,105 @@ test "nothing else is drawn over the wall, and nothing is off the page" (sample:
     expect not face_of(wall).overlaps(Area { ..shape.painted(), top })
   }
 }
+
+// The multiples of `step` in from..=to, each with its place on the page.
+fn marks(from: Int, to: Int, step: Int, place: fn(Int) -> F64) -> List<(Int, F64)> {
+  List.filled_by(to / step + 1, at => at * step).filter(n => n >= from).map(n => (n, place(n)))
+}
+
+test "the ruler along the ground measures from the wall's left end" (sample: WallSample) {
+  wall = sample.wall()
+  face = face_of(wall)
+  below = page_of(wall).shapes.filter(shape => 0.0 < shape.area.top - face.bottom < 32.0)
+  lines = below.filter(shape => shape.form == :line)
+  labels = below.filter(shape => shape.form == :label)
+
+  [ground] = lines.filter(line => line.area.top == line.area.bottom) else panic("no ground")
+  expect ground.area.left <= face.left and face.right <= ground.area.right
+
+  ticks = lines.filter(line => line.area.left == line.area.right).map(line => line.area.left)
+  expect ticks == marks(0, wall.width, 4, x => area_of(wall, x, 0, 0, 0).left).map(mark => mark.1)
+  expect labels.map(label => (label.words.to_int() else panic("not a number"), label.area.left))
+    == marks(0, wall.width, 8, x => area_of(wall, x, 0, 0, 0).left)
+  expect labels.all(label => label.attribute("text-anchor") == "middle")
+}
+
+test "the ruler up the side measures from the ground" (sample: WallSample) {
+  wall = sample.wall()
+  beside = page_of(wall).shapes.filter(shape => shape.area.right < face_of(wall).left)
+  ticks = beside.filter(shape => shape.form == :line)
+  labels = beside.filter(shape => shape.form == :label)
+  expected = marks(4, wall.height, 4, y => area_of(wall, 0, y, 0, 0).top)
+
+  expect ticks.map(tick => (tick.area.top, tick.area.bottom)) == expected.map(((_, y)) => (y, y))
+  expect labels.map(label => label.words) == expected.map(((height, _)) => "{height}")
+  for at, label in labels {
+    // Its baseline is a little below the tick, which puts its middle level with it.
+    expect 0.0 < label.area.top - expected[at].1 < 6.0
+    expect label.attribute("text-anchor") == "end" and label.area.left < ticks[at].area.left
+  }
+}
+
+// Names a fill as someone who looked at it would.
+fn Shape.color(self) -> Str {
+  fill = @attribute("fill")
+  [red, green, blue] = [1, 3, 5].map(at => fill[at..at + 2].parse_digits(16) else panic("not hex"))
+    else panic("not a color")
+  if max(red, max(green, blue)) < 80 { return "dark" }
+  if blue > green > red { return "blue" }
+  if green > red { return "green" }
+  if red < blue + 64 { "gray" } else if green > 128 { "pale red" } else { "red" }
+}
+
+// The kinds of brick, as the table has to list them. These are written out here, so that a slip in
+// Kind's own columns can't change both the picture and what's expected of it.
+table TableLine | look: Str  | width: Int | label: Str {
+  stretcher     | "red"      | 4          | "red whole stretcher"
+  header        | "red"      | 2          | "red whole header"
+  three_quarter | "pale red" | 3          | "red cut to three quarters"
+  closer        | "pale red" | 1          | "red cut to one quarter"
+  dark_header   | "dark"     | 2          | "dark whole header"
+}
+
+fn TableLine.shows(self, shape: Shape) -> Bool {
+  shape.color() == @look and shape.area.right - shape.area.left == F64(@width * unit)
+}
+
+test "each line of the table counts the bricks that look like its sample" (sample: WallSample) {
+  wall = sample.wall()
+  shapes = page_of(wall).shapes
+  bricks = shapes.filter(shape => shape.is_brick())
+  legend = shapes.filter(shape => shape.area.top >= face_of(wall).bottom + 32.0)
+  swatches = legend.filter(shape => shape.form == :rect)
+  expect swatches.size == TableLine.all.size
+
+  var total = 0
+  for at, line in TableLine.all {
+    swatch = swatches[at]
+    count = bricks.count(brick => line.shows(brick))
+    level = legend.filter(shape => {
+      shape.form == :label and swatch.area.top < shape.area.top <= swatch.area.bottom
+    })
+
+    expect line.shows(swatch)
+    expect level.map(label => label.words).join(" ") == "{line.label} {count}"
+    total += count
+  }
+
+  expect total == bricks.size
+}
+
+test "a door is green and a window is blue, under a caption that describes the wall" {
+  door = Opening { kind: :door, left: 2, bottom: 0, width: 4, height: 6 }
+  window = Opening { kind: :window, left: 8, bottom: 0, width: 3, height: 2 }
+  english = bond.Bond.read("l/s") else panic("not a bond")
+  shapes = read_page(draw(Plan(Wall(30, 9, [door, window]), english, 3))).shapes
+
+  panels = shapes.filter(shape => shape.form == :rect and shape.group_title != "")
+  expect panels.map(panel => "{panel.group_title} is {panel.color()}")
+    == ["door 2,4,6 is green", "window 8,0,3,2 is blue"]
+  expect shapes.filter(shape => shape.form == :label)[..2].map(label => label.words) == [
+    "3 complete diamonds",
+    "Wall 30 by 9 quarter bricks, bond L/S, diamonds of 4 headers a side",
+  ]
+}

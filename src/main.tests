@@ -23,6 +23,25 @@ test "the picture is printed, or else saved" with scenarios {
   })
 }
 
+test "the bond is Flemish and a diamond has 7 headers a side, unless others are given"
+    with scenarios {
+  with_tool(() => {
+    expect run_command("--width 30 --height 15")
+      == run_command("--width 30 --height 15 --bond LS --diamond 7")
+  })
+}
+
+test "every door and window that's given is in the picture" with scenarios {
+  with_tool(() => {
+    outcome = run_command(
+      "--width 30 --height 9 --window 1,2,3,4 --door 5,6,7 --window 12,1,2,3 --door 20,2,1"
+    )
+    for name in ["window 1,2,3,4", "door 5,6,7", "window 12,1,2,3", "door 20,2,1"] {
+      expect outcome.stdout.count("<title>{name}</title>") == 1
+    }
+  })
+}
+
 test "a wall with no room for a diamond is drawn, with a warning" with scenarios {
   with_tool(() => {
     expect run_command("--width 14 --height 13").stdout.contains(">1 complete diamond<")
