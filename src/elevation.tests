@@ -102,6 +102,12 @@ test "nothing else is drawn over the wall, and nothing is off the page" (sample:
   }
 }
 
+test "the page grows to hold a wall that's longer or higher than the generated ones" {
+  wall = each(Wall(120, 2, []), Wall(2, 120, []))
+  drawn = page_of(wall)
+  expect drawn.shapes.all(shape => drawn.area.holds(shape.painted()))
+}
+
 // The multiples of `step` in from..=to, each with its place on the page.
 fn marks(from: Int, to: Int, step: Int, place: fn(Int) -> F64) -> List<(Int, F64)> {
   List.filled_by(to / step + 1, at => at * step).filter(n => n >= from).map(n => (n, place(n)))
