@@ -54,6 +54,17 @@ test "a wall with no room for a diamond is drawn, with a warning" with scenarios
   })
 }
 
+test "the largest numbers that are allowed don't overflow" with scenarios {
+  with_tool(() => {
+    outcome = run_command("--width {each(1, 30)} --height {each(1, 9)} --diamond 1000000000")
+    expect outcome.exit_code == 0 and outcome.stdout.contains(">0 complete diamonds<")
+
+    largest = "1000000000,1000000000,1000000000,1000000000"
+    expect refusal("--width 1000000000 --height 1000000000 --window {largest}")
+      == "diamonds: window {largest} goes past the edge of the wall"
+  })
+}
+
 test "an opening in the wrong place is named" with scenarios {
   with_tool(() => {
     expect refusal("--width 9 --height 9 --door 6,4,5")

@@ -95,6 +95,7 @@ pub type WallError = outside(Opening) | overlap(Opening, Opening)
 
 // Openings may touch each other and the wall's edges, but may not cross them.
 pub fn Wall.new(width: Length, height: Length, take openings: List<Opening>) -> Wall {
+  claim never panics
   claim succeeds == openings_fit(old openings, width, height)
   claim if succeeds {
     result.width == width and result.height == height and result.openings == old openings
