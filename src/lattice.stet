@@ -19,14 +19,7 @@ pub spec fn Lattice.has_center(self, x: Int, y: Int) -> Bool {
     and (x + y + @radius - @falling) % (2 * @radius) == 0
 }
 
-// The centers stand in columns, and in rows, that are one radius apart.
-pub proof fn centers_are_in_line(lattice: Lattice, x: Int, y: Int) {
-  require lattice.has_center(x, y)
-  claim (2 * x - lattice.falling - lattice.rising) % (2 * lattice.radius) == 0
-  claim (2 * y - lattice.falling + lattice.rising) % (2 * lattice.radius) == 0
-}
-
-// One diagonal has a center in each of those columns and rows.
+// The centers stand in columns and rows that are one radius apart. One diagonal has one in each.
 pub proof fn diagonal_has_centers(lattice: Lattice, step: Int) {
   claim lattice.has_center(
     (lattice.falling + lattice.rising) / 2 + (step + 1) * lattice.radius,

@@ -1,8 +1,5 @@
 // Chooses where the lattice lies on the wall.
-import ./lattice {
-  Lattice, Point, Radius, centers_are_in_line, diagonal_has_centers, has_room_for_diamond,
-  is_complete,
-}
+import ./lattice { Lattice, Point, Radius, diagonal_has_centers, has_room_for_diamond, is_complete }
 import ./wall { Wall }
 
 pub data Choice { lattice: Lattice, complete_diamonds: Size }
@@ -74,8 +71,6 @@ fn distance_to_multiple(n: Int, spacing: Int) -> Int {
 fn distance_across(lattice: Lattice, wall: Wall) -> Int {
   claim every center: Point {
     if lattice.has_center(center.x, center.y) { result <= off_across(wall, center.x) }
-  } by {
-    centers_are_in_line(lattice, center.x, center.y)
   }
 
   claim any x: Int {
@@ -95,8 +90,6 @@ fn distance_across(lattice: Lattice, wall: Wall) -> Int {
 fn distance_up(lattice: Lattice, wall: Wall) -> Int {
   claim every center: Point {
     if lattice.has_center(center.x, center.y) { result <= off_up(wall, center.y) }
-  } by {
-    centers_are_in_line(lattice, center.x, center.y)
   }
 
   claim any x: Int {
