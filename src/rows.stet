@@ -191,12 +191,11 @@ fn next_kind(wall: Wall, bond: Bond, lattice: Lattice, x: Int, y: Int) -> Kind {
     not is_on_lap(lattice, x, y) or not wall.is_solid(x + result.width, y)
   }
 
-  // If it ends at a joint that's off the bond or at a corner, either it or the next brick is
-  // forced.
   claim if is_on_lap(lattice, x, y) and forces_brick(wall, lattice, x, y) {
     is_forced(Brick { left: x, kind: result }, wall, y)
   }
 
+  // If it ends off the bond or at a corner, then either it or the next brick is forced.
   claim if wall.is_solid(x + result.width, y)
       and (not wants_joint(bond, lattice, x + result.width, y)
         or has_corner(wall, x + result.width, y)) {

@@ -107,7 +107,7 @@ fn distance_up(lattice: Lattice, wall: Wall) -> Int {
 
 // How far the middle of the wall is from the lattice's nearest lines of symmetry, in half units.
 // Those run through the centers of its diamonds.
-pub fn distance_off_center(lattice: Lattice, wall: Wall) -> Int {
+fn distance_off_center(lattice: Lattice, wall: Wall) -> Int {
   distance_across(lattice, wall) + distance_up(lattice, wall)
 }
 
@@ -115,7 +115,8 @@ pub fn distance_off_center(lattice: Lattice, wall: Wall) -> Int {
 pub spec fn is_best_centered(wall: Wall, lattice: Lattice) -> Bool {
   every other: Lattice {
     if other.radius == lattice.radius and diamonds_in(wall, other) == diamonds_in(wall, lattice) {
-      distance_off_center(lattice, wall) <= distance_off_center(other, wall)
+      distance_across(lattice, wall) + distance_up(lattice, wall)
+        <= distance_across(other, wall) + distance_up(other, wall)
     }
   }
 }
@@ -142,6 +143,14 @@ pub fn best_shift(wall: Wall, radius: Radius) -> Choice {
 
   choices =
     score_shifts(wall, radius).map((lattice, score) => Choice { lattice, complete_diamonds: score })
+  prove every other: Lattice {
+    if other.radius == radius and diamonds_in(wall, other) > 0 {
+      choices.any(
+        choice => choice.lattice == other and choice.complete_diamonds == diamonds_in(wall, other)
+      )
+    }
+  }
+
   best =
     choices.max_by(choice => (choice.complete_diamonds, -distance_off_center(choice.lattice, wall)))
 
