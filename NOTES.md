@@ -15,7 +15,7 @@
 6. The picture shows the wall that was laid, and its counts are those of the picture.
 
 ## Other rules
-- Of shifts with equally many complete diamonds, the one that's nearest to being symmetric about the wall's middle wins.
+- Of shifts with equally many complete diamonds, the one that's nearest to being symmetric about the wall's middle wins. That's the distance to the nearest column of diamonds plus the distance to the nearest row of them. If that ties too, any of them may win.
 - If no shift leaves a diamond complete, the wall is still drawn, with one diamond centered on it and a warning on standard error. The exit code is 0.
 - The bond starts at the wall's left end and runs on behind the openings. Every other row is moved along by about half its repeat, and always by an odd number, so even a bond of only stretchers laps by a quarter.
 - Cut bricks are three quarters long, and drawn paler. A one-quarter closer is only used between an edge and a dark header, or for a pier that's one unit wide.

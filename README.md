@@ -25,14 +25,39 @@ It exits with 2 for bad input, such as openings that overlap or leave the wall, 
 picture can't be written.
 
 ## What's proved
+Of what it's given (src/wall.stet and src/bond.stet):
+- The wall has the size and the openings that it was given. It's refused just when an opening leaves
+  it or two overlap, and the refusal names openings that are at fault.
+- A bond is refused just when a row is empty or has anything but L and S, in upper or lower case.
+  Its joints are where its letters put them, with every other row moved along.
+
 For every wall that it lays (the claims are on `Plan`, in src/plan.stet):
+- It's laid for the wall, the bond and the diamond size that it was given.
 - Every row fills its span exactly, with no gap, no overlap and no brick in an opening.
 - Wherever two bricks meet, no two meet at the same place in the row above or below.
 - Dark bricks are whole headers, in just those places on the lattice that have room for one.
-- A cut brick always touches an opening or an end of the wall.
+- A cut brick always touches an opening or an end of the wall. One that's cut to a quarter has
+  either a dark header or another edge on its other side.
+- The bricks follow the bond. A joint is only added beside a dark header, a cut brick, or a stretcher
+  that bridges the corner of an opening. One is only left out under such a brick, or where one brick
+  makes a whole pier.
+- A joint is only in line with an opening's side if it's beside a dark header, a cut brick, or a
+  stretcher that bridges another corner.
 - The count of complete diamonds is right, and no other shift of the lattice has more.
+- No shift with as many is nearer to being centered. If no diamond can be complete, one is at the
+  middle of the wall, to within half a unit each way.
+
+These proofs start after the options have been read, and stop before the picture is drawn. They cover
+the runs that finish. Overflow and indexes are checked at run time, and a wall that's too large for
+memory isn't refused beforehand.
 
 ## What's only tested
-Reading the options, following the bond, choosing among equal shifts, and the picture with its
-counts. test/run.py checks the rules again on the SVG that the built program writes. Overflow and
-indexes are checked at run time.
+- Reading the options and passing them on, the messages and the exit codes.
+- The picture and its counts. The tests read the SVG of generated walls back into shapes on the page,
+  and check the place of each brick, door, window and ruler mark, that nothing else covers the wall,
+  and the colors and the table. They don't measure how wide a text is, or where the bars inside an
+  opening are.
+- That the best centered shift is also the nearest to being symmetric, as a mirror shows it.
+
+test/run.py runs the built program, on a wall of 5,400 by 48 among others. From the SVG alone, it
+checks the rows, the joints, the dark and cut bricks, the number of diamonds and the counts again.
