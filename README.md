@@ -39,10 +39,10 @@ For every wall that it lays (the claims are on `Plan`, in src/plan.stet):
 - A cut brick always touches an opening or an end of the wall. One that's cut to a quarter has
   either a dark header or another edge on its other side.
 - The bricks follow the bond. A joint is only added beside a dark header, a cut brick, or a stretcher
-  that bridges the corner of an opening. One is only left out under such a brick, or where one brick
-  makes a whole pier.
-- A joint is only in line with an opening's side if it's beside a dark header, a cut brick, or a
-  stretcher that bridges another corner.
+  that bridges the corner of an opening. One is only left out where such a brick lies across it, or
+  where one brick makes a whole pier.
+- A joint only falls just above or below an opening's corner if it's beside a dark header, a cut
+  brick, or a stretcher that bridges another corner.
 - The count of complete diamonds is right, and no other shift of the lattice has more.
 - No shift with as many is nearer to being centered. If no diamond can be complete, one is at the
   middle of the wall, to within half a unit each way.
