@@ -108,6 +108,12 @@ test "the page grows to hold a wall that's longer or higher than the generated o
   expect drawn.shapes.all(shape => drawn.area.holds(shape.painted()))
 }
 
+test "the page holds the caption of a narrow wall with a long bond" {
+  // In DejaVu Serif, a browser ends this caption 829 pixels from the left.
+  long_bond = bond.Bond.read("LS/LS/LLS/LLS/LLLS/LLLS/LLS/LLS/LS/LS") else panic("not a bond")
+  expect read_page(draw(Plan(Wall(44, 15, []), long_bond, 6))).area.right >= 829.0
+}
+
 // The multiples of `step` in from..=to, each with its place on the page.
 fn marks(from: Int, to: Int, step: Int, place: fn(Int) -> F64) -> List<(Int, F64)> {
   List.filled_by(to / step + 1, at => at * step).filter(n => n >= from).map(n => (n, place(n)))
