@@ -1,4 +1,5 @@
 import ./bond
+import ./lattice { Radius }
 import ./page { Area, Page, Shape, read_page }
 import ./samples { WallSample }
 
@@ -95,10 +96,7 @@ test "nothing else is drawn over the wall, and nothing is off the page" (sample:
       continue
     }
 
-    // A label stands on its anchor, and is about as high as its font.
-    letter_height = if shape.form == :label { shape.attribute("font-size").to_float() } else { 0.0 }
-    top = shape.painted().top - (letter_height else panic("a label has no size"))
-    expect not face_of(wall).overlaps(Area { ..shape.painted(), top })
+    expect not face_of(wall).overlaps(shape.painted())
   }
 }
 
@@ -106,6 +104,26 @@ test "the page grows to hold a wall that's longer or higher than the generated o
   wall = each(Wall(120, 2, []), Wall(2, 120, []))
   drawn = page_of(wall)
   expect drawn.shapes.all(shape => drawn.area.holds(shape.painted()))
+}
+
+// A row of a bond, as a run of long faces and then a run of short ones.
+data BondRow { long: Run, short: Run } where long + short > 0
+type Run = Int where 0 <= it <= 40
+type BondRows = List<BondRow> where 1 <= it.size <= 12
+
+test "every text is on the page and clear of the others, whatever the bond and the diamond" (
+  sample: WallSample,
+  pattern: BondRows,
+  radius: Radius,
+) {
+  name = pattern.map(row => "L".repeat(row.long) + "S".repeat(row.short)).join("/")
+  laid = Plan(sample.wall(), bond.Bond.read(name) else panic("not a bond"), radius)
+  drawn = read_page(draw(laid))
+  texts = drawn.shapes.filter(shape => shape.form == :label).map(label => label.painted())
+  for at, text in texts {
+    expect drawn.area.holds(text)
+    expect not texts[..at].any(earlier => earlier.overlaps(text))
+  }
 }
 
 test "the page holds the caption of a narrow wall with a long bond" {

@@ -29,8 +29,34 @@ pub data Shape {
 
 pub fn Shape.attribute(self, name: Str) -> Text { @style.get(name) else "" }
 
-// Returns what the shape may paint, with its stroke.
-pub fn Shape.painted(self) -> Area { @area.grown(@stroke_width / 2.0) }
+// In ems, rounded up. The viewer chooses the font, so these are from a wide one, DejaVu Serif.
+fn letter_width(letter: Char) -> F64 {
+  match letter {
+    ' ' | ',' | '/' => 0.34
+    'f' | 'i' | 'j' | 'l' | 't' => 0.41
+    'm' | 'w' | 'W' => 1.03
+    'a'..='z' | '0'..='9' => 0.65
+    'L' | 'S' => 0.69
+    else => panic("an unknown letter")
+  }
+}
+
+// Returns what the shape may paint, with its stroke or its letters.
+pub fn Shape.painted(self) -> Area {
+  if @form != :label { return @area.grown(@stroke_width / 2.0) }
+
+  em = number(@attribute("font-size"))
+  widening = if @attribute("font-weight") == "bold" { 1.2 } else { 1.0 }
+  width = em * widening * @words.char_list().sum(letter => letter_width(letter))
+  left = @area.left - match @attribute("text-anchor") {
+    "" => 0.0
+    "middle" => width / 2.0
+    "end" => width
+    else => panic("an unknown anchor")
+  }
+
+  Area { left, top: @area.top - em, right: left + width, bottom: @area.top + em / 4.0 }
+}
 
 // The shapes are in the order that they're painted.
 pub data Page { area: Area, shapes: List<Shape> }
