@@ -55,8 +55,8 @@ memory isn't refused beforehand.
 - Reading the options and passing them on, the messages and the exit codes.
 - The picture and its counts. The tests read the SVG of generated walls back into shapes on the page,
   and check the place of each brick, door, window and ruler mark, that nothing else covers the wall,
-  and the colors and the table. They don't measure how wide a text is, or where the bars inside an
-  opening are.
+  the colors and the table, and that each text fits on the page in a wide font. They don't check
+  where the bars inside an opening are.
 - That the best centered shift is also the nearest to being symmetric, as a mirror shows it.
 
 test/run.py runs the built program, on a wall of 5,400 by 48 among others. From the SVG alone, it

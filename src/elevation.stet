@@ -11,7 +11,7 @@ const wall_top = 84
 const ruler_height = 64
 const line_height = 24
 const table_width = 360
-const min_page_width = 680
+const letter_width = 10  // enough for a caption's average letter, even in a wide font
 
 const mortar = "#e6dcc8"
 const ink = "#33291f"
@@ -125,8 +125,9 @@ fn draw_table(plan: Plan, top: Int) -> Html {
 
 pub fn draw(plan: Plan) -> Text {
   wall = plan.wall
+  caption = "Wall {wall.width} by {wall.height} quarter bricks, bond {plan.bond.text()}, diamonds of {plan.lattice.radius + 1} headers a side"
   table_top = page_y(wall, 0) + ruler_height
-  width = max(page_x(wall.width) + margin, min_page_width)
+  width = 2 * margin + max(wall.width * unit, max(caption.size * letter_width, table_width))
   height = table_top + Kind.all.size * line_height + 36
   title = plan.complete_diamonds.with_noun("complete diamond", "complete diamonds")
   openings = wall.openings.map(opening => draw_opening(wall, opening))
@@ -136,7 +137,7 @@ pub fn draw(plan: Plan) -> Text {
     <title>Diamonds in a brick wall</title>
     <rect width='{width}' height='{height}' fill='#faf6ec'/>
     <text x='{margin}' y='42' font-size='22'>{title}</text>
-    <text x='{margin}' y='66'>Wall {wall.width} by {wall.height} quarter bricks, bond {plan.bond.text()}, diamonds of {plan.lattice.radius + 1} headers a side</text>
+    <text x='{margin}' y='66'>{caption}</text>
     {draw_bricks(plan)}
     {openings}{draw_rulers(wall)}
     {draw_table(plan, table_top)}
