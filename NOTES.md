@@ -4,7 +4,9 @@
 - **How high is a row?** The spec gives the wall in quarter-brick units, so heights use them too: a brick is 4 long, 2 wide and 1 high, and a height is a count of rows.
 - **Which shifts fit?** Here all of them do. The bond gives way to the lattice: it slides by a quarter brick if it must, and a stretcher in a dark header's way becomes two headers. So the winner is the best of every shift.
 - **When is a diamond complete?** When every header of its outline is there. A small window that's wholly inside the outline doesn't spoil it. "The most complete diamonds" is read as the greatest number of them.
-- **Is the side of an opening a joint?** No: a joint is where two bricks meet. The sides of the wall and of its openings are meant to be straight.
+- **Is the side of an opening a joint?** No: a joint is where two bricks meet. The sides of the wall and of its openings are meant to be straight. So a joint can carry on the line of an opening's side, as one does over both top corners of the door in each of the README's examples. If that should count as joints lining up, then either a dark header has to be left out there, or such a shift doesn't fit. Both can cost diamonds.
+- **Should the rows of a bond be laid just as they're written?** Here every other row is moved along by about half of its written repeat. That centers each header on a stretcher for `LS`, but not for `LSLS` or `LS/SL`, which a builder might also write for Flemish bond. And `L` laps by a quarter, where stretcher bond usually laps by a half. The alternatives are to move a row by its shortest repeat, or to let the builder say where each row starts. A half lap would also need a cut brick beside dark headers, since those step by a quarter.
+- **How large may a wall be?** The spec sets no limit, so no wall is refused for its area. One that's given in millimeters by mistake, such as 10,000 by 2,000, takes 1.4 GB of memory and makes a 680 MB picture without a warning. Far larger ones run out of memory or never finish, and from a million rows up the side ruler's numbers can be cut off. The alternative is to refuse a wall above an area that the owner chooses.
 
 ## Rules that must always hold
 1. Every row fills its span exactly: no gap, no overlap, and no brick in an opening or past the wall's end.

@@ -17,7 +17,7 @@ wide, a short one (a header) is 2, and a row is 1 high.
 | `--width N`, `--height N` | The size of the wall |
 | `--door LEFT,WIDTH,HEIGHT` | An opening on the ground. Repeat it for more |
 | `--window LEFT,BOTTOM,WIDTH,HEIGHT` | An opening at any height. Repeat it for more |
-| `--bond FACES` | Long (`L`) and short (`S`) faces, with `/` between rows, from the bottom up. `LS` is Flemish and the default, `L/S` English, `LLS` monk and `LLLS` Flemish garden wall |
+| `--bond FACES` | Long (`L`) and short (`S`) faces, with `/` between rows, from the bottom up. Every other row is moved along for you. `LS` is Flemish and the default, `L/S` English, `LLS` monk and `LLLS` Flemish garden wall |
 | `--diamond N` | Dark headers along each side of a diamond: 3 or more, and 7 by default. It comes out 2N wide and 2N − 1 high |
 | `-o FILE` | Saves the picture in place of printing it |
 
@@ -34,13 +34,15 @@ Of what it's given (src/wall.stet and src/bond.stet):
 For every wall that it lays (the claims are on `Plan`, in src/plan.stet):
 - It's laid for the wall, the bond and the diamond size that it was given.
 - Every row fills its span exactly, with no gap, no overlap and no brick in an opening.
-- Wherever two bricks meet, no two meet at the same place in the row above or below.
+- Wherever two bricks meet, no two meet at the same place in the row above or below. The side of an
+  opening doesn't count as a joint.
 - Dark bricks are whole headers, in just those places on the lattice that have room for one.
 - A cut brick always touches an opening or an end of the wall. One that's cut to a quarter has
   either a dark header or another edge on its other side.
-- The bricks follow the bond. A joint is only added beside a dark header, a cut brick, or a stretcher
-  that bridges the corner of an opening. One is only left out where such a brick lies across it, or
-  where one brick makes a whole pier.
+- The bricks follow the bond, which slides one unit to the right if the lattice needs that. A joint
+  is only added beside a dark header, a cut brick, or a stretcher that bridges the corner of an
+  opening. One is only left out where such a brick lies across it, or where one brick makes a whole
+  pier.
 - A joint only falls just above or below an opening's corner if it's beside a dark header, a cut
   brick, or a stretcher that bridges another corner.
 - The count of complete diamonds is right, and no other shift of the lattice has more.
