@@ -1,22 +1,21 @@
 # Notes
 
 ## Open questions about the spec
-- **How high is a row?** The spec gives the wall in quarter-brick units, so heights use them too: a brick is 4 long, 2 wide and 1 high, and a height is a count of rows.
-- **Which shifts fit?** Here all of them do. The bond gives way to the lattice: it slides by a quarter brick if it must, and a stretcher in a dark header's way becomes two headers. So the winner is the best of every shift.
-- **When is a diamond complete?** When every header of its outline is there. A small window that's wholly inside the outline doesn't spoil it. "The most complete diamonds" is read as the greatest number of them.
-- **Is the side of an opening a joint?** No: a joint is where two bricks meet. The sides of the wall and of its openings are meant to be straight. So a joint can carry on the line of an opening's side, as one does over both top corners of the door in each of the README's examples. If that should count as joints lining up, then either a dark header has to be left out there, or such a shift doesn't fit. Both can cost diamonds.
-- **Should the rows of a bond be laid just as they're written?** Here every other row is moved along by about half of its written repeat. That centers each header on a stretcher for `LS`, but not for `LSLS` or `LS/SL`, which a builder might also write for Flemish bond. And `L` laps by a quarter, where stretcher bond usually laps by a half. The alternatives are to move a row by its shortest repeat, or to let the builder say where each row starts. A half lap would also need a cut brick beside dark headers, since those step by a quarter.
+- **Should the rows of a bond be laid just as they're written?** Here every other row is moved along by about half of its written repeat. That centers each header on a stretcher for `LS`, but not for `LSLS` or `LS/SL`, which a builder might also write for Flemish bond. The alternatives are to move a row by its shortest repeat, or to let the builder say where each row starts.
 - **How large may a wall be?** The spec sets no limit, so no wall is refused for its area. One that's given in millimeters by mistake, such as 10,000 by 2,000, takes 1.4 GB of memory and makes a 680 MB picture without a warning. Far larger ones run out of memory or never finish, and from a million rows up the side ruler's numbers can be cut off. The alternative is to refuse a wall above an area that the owner chooses.
 
 ## Rules that must always hold
 1. Every row fills its span exactly: no gap, no overlap, and no brick in an opening or past the wall's end.
-2. No vertical joint stands directly on another.
+2. No vertical joint stands directly on another. A joint is where two bricks meet, so the side of an opening isn't one, and a joint may carry on its line.
 3. Every dark brick is a whole header on the lattice, and the lattice misses none that there's room for.
 4. No other shift of the lattice would give more complete diamonds.
 5. A brick is only cut where it touches the wall's end or an opening.
 6. The picture shows the wall that was laid, and its counts are those of the picture.
 
 ## Other rules
+- A height is a count of rows: a brick is 4 long, 2 wide and 1 high.
+- Every shift of the lattice fits, and the bond gives way to it: the bond slides by a quarter brick if it must, and a stretcher in a dark header's way becomes two headers.
+- A diamond is complete when every header of its outline is there, so a small window that's wholly inside the outline doesn't spoil it. "The most complete diamonds" are the greatest number of them.
 - Of shifts with equally many complete diamonds, the one that's nearest to being symmetric about the wall's middle wins. That's the distance to the nearest column of diamonds plus the distance to the nearest row of them. If that ties too, any of them may win.
 - If no shift leaves a diamond complete, the wall is still drawn, with one diamond centered on it and a warning on standard error. The exit code is 0.
 - The bond starts at the wall's left end and runs on behind the openings. Every other row is moved along by about half its repeat, and always by an odd number, so even a bond of only stretchers laps by a quarter.
