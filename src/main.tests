@@ -31,6 +31,67 @@ test "the bond is Flemish and a diamond has 7 headers a side, unless others are 
   })
 }
 
+// Writes each row of a picture, from the bottom up, with one letter for each brick: L, S, D for
+// dark, or the width of a cut one.
+fn rows_in(svg: Str) -> List<Text> {
+  var rows = Map<Text, Text>()
+  for line in svg.lines() {
+    ["<rect class=", kind, _, _, _, y, _, width, ..] = line.split('\'').list() else continue
+    rows.get_or_insert(y, "").add(match kind {
+      "stretcher" => "L"
+      "header" => "S"
+      "dark_header" => "D"
+      else => width
+    })
+  }
+
+  rows.values()
+}
+
+test "Flemish bond is laid however it's spelled, under the name that it was given" with scenarios {
+  with_tool(() => {
+    name = each("LS", "LSLS", "LS/SL")
+    outcome = run_command("--width 26 --height 3 --bond {name} --diamond 20")
+    expect outcome.exit_code == 0
+    expect rows_in(outcome.stdout) == ["LSLSLSLSS", "3LSLSLSS3", "LSLSLSLSS"]
+    expect outcome.stdout.contains(", bond {name}, ")
+  })
+}
+
+test "so is monk bond, around doors and diamonds" with scenarios {
+  with_tool(() => {
+    name = each("LLS", "LLSLLS", "LLS/SLL", "llslls/SLL")
+    outcome =
+      run_command("--width 34 --height 13 --bond {name} --diamond 7 --door 1,6,4 --door 27,6,4")
+    expect outcome.exit_code == 0
+    expect outcome.stdout.contains(", bond {name.upper_ascii()}, ")
+    expect rows_in(outcome.stdout) == [
+      "13DSLSSD31",
+      "1SDDSLSDDS1",
+      "11DSDLSDSD11",
+      "1DLDLDSSD1",
+      "SDSDSLDSDLSDSDS",
+      "3DDSLSDDLSSDD3",
+      "LDSSLSDSLLDL",
+      "3DDSLSDDLSSDD3",
+      "SDSDSLDSDLSDSDS",
+      "1DSSDLDLDSSDSSD1",
+      "DSLDSDLSDSDSSSD",
+      "3SLDDSLSDDLS3",
+      "LLSDSLSSDLSL",
+    ]
+  })
+}
+
+test "a row that isn't moved along begins at the face that it's written with" with scenarios {
+  with_tool(() => {
+    outcome = run_command("--width 28 --height 5 --bond LS/LS/SL/SL --diamond 20")
+    expect outcome.exit_code == 0
+    expect rows_in(outcome.stdout)
+      == ["LSLSLSLSL", "3LSLSLSL3", "SLSLSLSLSS", "3SLSLSLSS3", "LSLSLSLSL"]
+  })
+}
+
 test "every door and window that's given is in the picture" with scenarios {
   with_tool(() => {
     outcome = run_command(
