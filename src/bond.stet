@@ -1,4 +1,5 @@
 // The repeating pattern of long and short faces that the rows follow.
+import ./spelling { spell_one_bond }
 
 table Face | letter: Str | width: Int {
   long     | "L"         | 4
@@ -78,6 +79,8 @@ pub Bond is FromText {
 }
 
 pub const flemish = Bond.read("LS") else panic("LS is a bond")
+
+pub spec fn Bond.is_spelling_of(self, other: Bond) -> Bool { spell_one_bond(@name, other.name) }
 
 // Whether the bond's letters put a joint at x in row y.
 pub spec fn Bond.asks_for_joint(self, x: Int, y: Int) -> Bool {

@@ -54,6 +54,12 @@ pub fn Plan.new(take wall: Wall, take bond: Bond, radius: Radius) -> Plan {
   }
 }
 
+// Two spellings of one bond lay the very same bricks, on every wall.
+pub proof fn spellings_lay_the_same_bricks(wall: Wall, first: Bond, second: Bond, radius: Radius) {
+  require first.is_spelling_of(second)
+  claim Plan(wall, first, radius).rows == Plan(wall, second, radius).rows
+}
+
 pub fn Plan.count(self, kind: Kind) -> Int {
   @rows.sum(row => row.count(brick => brick.kind == kind))
 }

@@ -91,9 +91,46 @@ test "the diamonds that are reported can be found in the bricks" (
 type Faces = List<Bool> where 1 <= it.size <= 6
 type BondRows = List<Faces> where 1 <= it.size <= 3
 
+fn letters_of(faces: Faces) -> Text {
+  faces.map(is_long => if is_long { "L" } else { "S" }).join("")
+}
+
 fn bond_of(pattern: BondRows) -> Bond {
-  name = pattern.map(faces => faces.map(is_long => if is_long { "L" } else { "S" }).join(""))
-  Bond.read(name.join("/")) else panic("not a bond")
+  Bond.read(pattern.map(faces => letters_of(faces)).join("/")) else panic("not a bond")
+}
+
+// How to write a row anew: so many times over, and begun at this face if it may be.
+data RowSpelling { copies: Copies, first_face: u8 }
+type Copies = Int where 1 <= it <= 4
+
+// Writes the whole bond out several times, and each of its rows in another way.
+fn respelled(pattern: BondRows, times: Copies, spellings: [RowSpelling; 12]) -> Bond {
+  count = pattern.size * times
+  var names = List<Text>()
+  for y, spelling in spellings[..count] {
+    var row = letters_of(pattern[y % pattern.size])
+
+    // If the count is odd, a row that's moved along comes around again as one that isn't.
+    if count % 2 == 0 and y % 2 == 1 and row == letters_of(pattern[(y - 1) % pattern.size]) {
+      at = Int(spelling.first_face) % row.size
+      row = row[at..] + row[..at]
+    }
+
+    names.push(row.repeat(spelling.copies))
+  }
+
+  Bond.read(names.join("/")) else panic("not a bond")
+}
+
+test "two spellings of one bond lay the same bricks" (
+  sample: WallSample,
+  pattern: BondRows,
+  times: Copies,
+  spellings: [RowSpelling; 12],
+  radius: Radius,
+) {
+  expect Plan(sample.wall(), respelled(pattern, times, spellings), radius).rows
+    == Plan(sample.wall(), bond_of(pattern), radius).rows
 }
 
 // The model: lays a row's faces end to end, from before the wall's left end until past `width`.
