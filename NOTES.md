@@ -1,7 +1,6 @@
 # Notes
 
 ## Open questions about the spec
-- **Should the rows of a bond be laid just as they're written?** Here every other row is moved along by about half of its written repeat. That centers each header on a stretcher for `LS`, but not for `LSLS` or `LS/SL`, which a builder might also write for Flemish bond. The alternatives are to move a row by its shortest repeat, or to let the builder say where each row starts.
 - **How large may a wall be?** The spec sets no limit, so no wall is refused for its area. One that's given in millimeters by mistake, such as 10,000 by 2,000, takes 1.4 GB of memory and makes a 680 MB picture without a warning. Far larger ones run out of memory or never finish, and from a million rows up the side ruler's numbers can be cut off. The alternative is to refuse a wall above an area that the owner chooses.
 
 ## Rules that must always hold
@@ -11,6 +10,7 @@
 4. No other shift of the lattice would give more complete diamonds.
 5. A brick is only cut where it touches the wall's end or an opening.
 6. The picture shows the wall that was laid, and its counts are those of the picture.
+7. Two spellings of one bond, by the README's two rules, lay the very same bricks on every wall.
 
 ## Other rules
 - A height is a count of rows: a brick is 4 long, 2 wide and 1 high.
@@ -18,7 +18,7 @@
 - A diamond is complete when every header of its outline is there, so a small window that's wholly inside the outline doesn't spoil it. "The most complete diamonds" are the greatest number of them.
 - Of shifts with equally many complete diamonds, the one that's nearest to being symmetric about the wall's middle wins. That's the distance to the nearest column of diamonds plus the distance to the nearest row of them. If that ties too, any of them may win.
 - If no shift leaves a diamond complete, the wall is still drawn, with one diamond centered on it and a warning on standard error. The exit code is 0.
-- The bond starts at the wall's left end and runs on behind the openings. Every other row is moved along by about half its repeat, and always by an odd number, so even a bond of only stretchers laps by a quarter.
+- The bond starts at the wall's left end and runs on behind the openings. Every other row is moved along by about half its shortest repeat, and always by an odd number, so even a bond of only stretchers laps by a quarter.
 - Cut bricks are three quarters long, and drawn paler. A one-quarter closer is only used between an edge and a dark header, or for a pier that's one unit wide.
 - Where a stretcher and a header would both do, the row takes the one that bridges the corner of an opening. A dark header, a nearby edge or a second corner can still put a joint in line with the opening's side. A stretcher isn't split for a corner that can't be bridged.
 - Openings may touch each other and the wall's edges. Lintels, and whether the wall would stand, are left to the builder.

@@ -21,18 +21,28 @@ wide, a short one (a header) is 2, and a row is 1 high.
 | `--diamond N` | Dark headers along each side of a diamond: 3 or more, and 7 by default. It comes out 2N wide and 2N − 1 high |
 | `-o FILE` | Saves the picture in place of printing it |
 
+A bond is laid the same however it's spelled, though the caption gives it as it was written, in
+capitals:
+- A row counts as its shortest repeat. So `LSLS` is laid as `LS`, and `LL/SSSS` as `L/S`.
+- The wall's second row, its fourth and so on are the ones that are moved along. If such a row's
+  repeat is only that of the row beneath it, begun at another face, it's laid as if it were written
+  like the row beneath. So `LS/SL` is laid as `LS`, `SL/LS` as `SL`, and `LLSLLS/SLL` as `LLS`. But
+  `LS/LS/SL/SL` isn't `LS`, since its third row isn't one that's moved.
+
 It exits with 2 for bad input, such as openings that overlap or leave the wall, and with 1 if the
 picture can't be written.
 
 ## What's proved
-Of what it's given (src/wall.stet and src/bond.stet):
+Of what it's given (src/wall.stet, src/bond.stet and src/spelling.stet):
 - The wall has the size and the openings that it was given. It's refused just when an opening leaves
   it or two overlap, and the refusal names openings that are at fault.
 - A bond is refused just when a row is empty or has anything but L and S, in upper or lower case.
-  Its joints are where its letters put them, with every other row moved along.
+  Its joints are where its letters put them, by the two rules above, with every other row moved
+  along.
 
-For every wall that it lays (the claims are on `Plan`, in src/plan.stet):
+For every wall that it lays (the claims are in src/plan.stet):
 - It's laid for the wall, the bond and the diamond size that it was given.
+- Any other spelling of its bond lays the very same bricks.
 - Every row fills its span exactly, with no gap, no overlap and no brick in an opening.
 - Wherever two bricks meet, no two meet at the same place in the row above or below. The side of an
   opening doesn't count as a joint.

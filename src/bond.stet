@@ -1,5 +1,8 @@
 // The repeating pattern of long and short faces that the rows follow.
-import ./spelling { spell_one_bond }
+import ./spelling {
+  faces_for, keeps_letters, laid_row, rows_come_around, spell_one_bond,
+  spellings_have_the_same_rows,
+}
 
 table Face | letter: Str | width: Int {
   long     | "L"         | 4
@@ -11,9 +14,11 @@ table Face | letter: Str | width: Int {
 type Repeat = List<Bool> where it.size > 0
 type Repeats = List<Repeat> where it.size > 0
 
+// The repeats go through the name's rows twice. If it has an odd number, each row is moved along on
+// just one of those turns, and it may take other faces on that one.
 pub type Bond { name: Text, repeats: Repeats }
-  claim @repeats.size == @name.parts('/').size
-  claim every row, letters in @name.parts('/') { is_repeat_of(@repeats[row], letters) }
+  claim @repeats.size == 2 * @name.parts('/').size
+  claim every y, starts in @repeats { is_repeat_of(starts, laid_row(@name.parts('/'), y)) }
   claim every starts in @repeats { has_whole_faces(starts) }
 
 spec fn spells_a_row(letters: [u8]) -> Bool {
@@ -41,13 +46,13 @@ spec fn has_whole_faces(starts: [Bool]) -> Bool {
   }
 }
 
-fn read_repeat(letters: Str) -> Repeat? {
+fn read_repeat(letters: [u8]) -> Repeat? {
   claim (result is not none) == spells_a_row(letters)
   claim if result is some(starts) { is_repeat_of(starts, letters) and has_whole_faces(starts) }
 
   var starts = List<Bool>()
-  for done, letter in letters.bytes {
-    invariant is_repeat_of(starts, letters.bytes[..done]) and has_whole_faces(starts)
+  for done, letter in letters {
+    invariant is_repeat_of(starts, letters[..done]) and has_whole_faces(starts)
 
     face = try Face.all.first_where(face => face.letter.has(letter))
     starts.push(true)
@@ -71,8 +76,14 @@ pub Bond is FromText {
     claim if result is some(bond) { bond.name == text.upper_ascii() }
 
     name = text.upper_ascii()
+    rows = name.split('/').list()
     var repeats = List<Repeat>()
-    for letters in name.split('/') { repeats.push(try read_repeat(letters)) }
+    for y in 0..2 * rows.size {
+      invariant every row in 0..min(y, rows.size) { spells_a_row(rows[row]) }
+
+      proof keeps_letters(rows, y)
+      repeats.push(try read_repeat(faces_for(rows, y)))
+    }
 
     Bond { name, repeats: try Repeats.of(repeats) }
   }
@@ -80,17 +91,29 @@ pub Bond is FromText {
 
 pub const flemish = Bond.read("LS") else panic("LS is a bond")
 
-pub spec fn Bond.is_spelling_of(self, other: Bond) -> Bool { spell_one_bond(@name, other.name) }
+pub spec fn Bond.is_spelling_of(self, other: Bond) -> Bool {
+  spell_one_bond(@name.parts('/'), other.name.parts('/'))
+}
 
 // Whether the bond's letters put a joint at x in row y.
 pub spec fn Bond.asks_for_joint(self, x: Int, y: Int) -> Bool {
   claim if result { (x + y) % 2 == 0 }
 
-  rows = @name.parts('/')
-  letters = rows[y.floor_mod(rows.size)]
+  letters = laid_row(@name.parts('/'), y)
   length = length_of(letters)
   moved = if y % 2 == 0 { 0 } else { (length - 2) / 4 * 2 + 1 }
+  proof rows_come_around(@name.parts('/'), y)
+  prove is_repeat_of(@repeats[y.floor_mod(@repeats.size)], letters)
+  prove length > 0 and length % 2 == 0
+  prove ((x - moved).floor_mod(length) + x + y) % 2 == 0
   length > 0 and starts_a_face(letters, (x - moved).floor_mod(length))
+}
+
+pub proof fn spellings_have_the_same_joints(first: Bond, second: Bond, y: Size) {
+  require first.is_spelling_of(second)
+  claim every x: Int { first.asks_for_joint(x, y) == second.asks_for_joint(x, y) }
+
+  spellings_have_the_same_rows(first.name.parts('/'), second.name.parts('/'), y)
 }
 
 // Whether the bond has a joint at x in row y. Every other row is moved along by the odd number at
@@ -102,8 +125,18 @@ pub fn Bond.has_joint(self, x: Int, y: Int) -> Bool {
     @asks_for_joint(x - 2, y) and @asks_for_joint(x + 2, y)
   }
 
+  proof rows_come_around(@name.parts('/'), y)
   starts = @repeats[y.floor_mod(@repeats.size)]
   half = starts.size / 2
   offset = if y % 2 == 0 { 0 } else if half % 2 == 1 { half } else { half - 1 }
+  prove every at in x - 2..=x + 2 {
+    @asks_for_joint(at, y) == starts[(at - offset).floor_mod(starts.size)]
+  }
+
+  spec here = (x - offset).floor_mod(starts.size)
+  prove if (x + y) % 2 == 0 { here % 2 == 0 }
+  prove if here >= 2 { (x - 2 - offset).floor_mod(starts.size) == here - 2 }
+  prove (x + 2 - offset).floor_mod(starts.size)
+    == if here + 2 < starts.size { here + 2 } else { here + 2 - starts.size }
   starts[(x - offset).floor_mod(starts.size)]
 }

@@ -3,7 +3,8 @@ import ./bond { Bond }
 import ./lattice { Lattice, Radius }
 import ./rows {
   Brick, Kind, adds_no_joint, bridges_corners, closers_only_by_dark, cuts_only_at_edges,
-  drops_no_joint, fills_exactly, follows_lattice, has_joint, lay_row,
+  drops_no_joint, fills_exactly, follows_lattice, has_joint, is_laid_in_turn, lay_row,
+  spellings_lay_the_same_row,
 }
 import ./shift { best_shift, diamonds_in, has_middle_diamond, is_best_centered }
 import ./wall { Wall }
@@ -40,6 +41,11 @@ pub type Plan {
 
 pub fn Plan.new(take wall: Wall, take bond: Bond, radius: Radius) -> Plan {
   claim result.wall == old wall and result.bond == old bond and result.lattice.radius == radius
+  claim best_shift(old wall, radius) returns _
+  claim result.lattice == best_shift(old wall, radius).lattice
+  claim every y, row in result.rows {
+    is_laid_in_turn(row, result.wall, result.bond, result.lattice, y, result.wall.width)
+  }
 
   choice = best_shift(wall, radius)
   var laid = List<List<Brick>>()
@@ -57,7 +63,19 @@ pub fn Plan.new(take wall: Wall, take bond: Bond, radius: Radius) -> Plan {
 // Two spellings of one bond lay the very same bricks, on every wall.
 pub proof fn spellings_lay_the_same_bricks(wall: Wall, first: Bond, second: Bond, radius: Radius) {
   require first.is_spelling_of(second)
-  claim Plan(wall, first, radius).rows == Plan(wall, second, radius).rows
+  claim if Plan.new(wall, first, radius) returns laid
+      and Plan.new(wall, second, radius) returns other {
+    laid.rows == other.rows
+  }
+
+  if Plan.new(wall, first, radius) returns laid and Plan.new(wall, second, radius) returns other {
+    prove laid.lattice == other.lattice
+    prove every y in 0..wall.height { laid.rows[y] == other.rows[y] } by {
+      spellings_lay_the_same_row(laid.rows[y], other.rows[y], wall, first, second, laid.lattice, y)
+    }
+
+    prove laid.rows == other.rows
+  }
 }
 
 pub fn Plan.count(self, kind: Kind) -> Int {

@@ -133,9 +133,30 @@ test "two spellings of one bond lay the same bricks" (
     == Plan(sample.wall(), bond_of(pattern), radius).rows
 }
 
+fn repeat_of(faces: Faces) -> Text {
+  letters = letters_of(faces)
+  var size = 1
+  while letters[..size].repeat(letters.size / size) != letters { size += 1 }
+  letters[..size]
+}
+
+// The model: a row is its shortest repeat, or if it's moved along and is only the one beneath it
+// begun at another face, that one.
+fn faces_of(pattern: BondRows, y: Int) -> Text {
+  own = repeat_of(pattern[y % pattern.size])
+  if y % 2 == 1 {
+    beneath = repeat_of(pattern[(y - 1) % pattern.size])
+    for at in 0..beneath.size {
+      if beneath[at..] + beneath[..at] == own { return beneath }
+    }
+  }
+
+  own
+}
+
 // The model: lays a row's faces end to end, from before the wall's left end until past `width`.
 fn joints_of(pattern: BondRows, y: Int, slide: Int, width: Int) -> Set<Int> {
-  widths = pattern[y % pattern.size].map(is_long => if is_long { 4 } else { 2 })
+  widths = faces_of(pattern, y).bytes.map(letter => if letter == 'L' { 4 } else { 2 })
   var moved = 0
   if y % 2 == 1 {
     moved = 1

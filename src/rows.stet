@@ -3,7 +3,9 @@
 // Joints are kept apart by the lap: one row has all of its joints at even positions, and the next
 // at odd ones. Whole bricks have even widths, so a row only needs a cut to get on or off its lap,
 // at an edge.
-import ./bond { Bond }
+part proofs/rows
+
+import ./bond { Bond, spellings_have_the_same_joints }
 import ./lattice { Lattice }
 import ./wall { Position, Wall }
 
@@ -225,6 +227,31 @@ fn next_kind(wall: Wall, bond: Bond, lattice: Lattice, x: Int, y: Int) -> Kind {
   }
 }
 
+spec fn end_of(row: [Brick]) -> Int {
+  if row.size == 0 { 0 } else { row[row.size - 1].right() }
+}
+
+spec fn is_gap(wall: Wall, from: Int, to: Int, y: Int) -> Bool {
+  from <= to and every x in from..to { not wall.needs_brick(x, y) }
+}
+
+// Each brick is the one to choose at the first place that's left to fill, until there's none before
+// `end`.
+pub spec fn is_laid_in_turn(
+  row: [Brick],
+  wall: Wall,
+  bond: Bond,
+  lattice: Lattice,
+  y: Int,
+  end: Int,
+) -> Bool {
+  is_gap(wall, end_of(row), end, y) and every at, brick in row {
+    is_gap(wall, end_of(row[..at]), brick.left, y)
+      and wall.is_solid(brick.left, y)
+      and brick.kind == next_kind(wall, bond, lattice, brick.left, y)
+  }
+}
+
 // Returns the bricks of row y, from left to right.
 pub fn lay_row(wall: Wall, bond: Bond, lattice: Lattice, y: Int) -> List<Brick> {
   claim fills_exactly(result, wall, y)
@@ -238,6 +265,7 @@ pub fn lay_row(wall: Wall, bond: Bond, lattice: Lattice, y: Int) -> List<Brick> 
   claim adds_no_joint(result, wall, bond, lattice, y)
   claim drops_no_joint(result, wall, bond, lattice, y)
   claim bridges_corners(result, wall, y)
+  claim is_laid_in_turn(result, wall, bond, lattice, y, wall.width)
 
   var bricks = List<Brick>(), x = 0
   while x < wall.width {
@@ -268,6 +296,7 @@ pub fn lay_row(wall: Wall, bond: Bond, lattice: Lattice, y: Int) -> List<Brick> 
 
     invariant adds_no_joint(bricks, wall, bond, lattice, y) and bridges_corners(bricks, wall, y)
     invariant drops_no_joint(bricks, wall, bond, lattice, y)
+    invariant x <= wall.width and is_laid_in_turn(bricks, wall, bond, lattice, y, x)
 
     if wall.is_solid(x, y) {
       brick = Brick { left: x, kind: next_kind(wall, bond, lattice, x, y) }
