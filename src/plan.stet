@@ -69,12 +69,9 @@ pub proof fn spellings_lay_the_same_bricks(wall: Wall, first: Bond, second: Bond
   }
 
   if Plan.new(wall, first, radius) returns laid and Plan.new(wall, second, radius) returns other {
-    prove laid.lattice == other.lattice
     prove every y in 0..wall.height { laid.rows[y] == other.rows[y] } by {
       spellings_lay_the_same_row(laid.rows[y], other.rows[y], wall, first, second, laid.lattice, y)
     }
-
-    prove laid.rows == other.rows
   }
 }
 

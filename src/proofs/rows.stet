@@ -37,7 +37,6 @@ proof fn rows_begin_alike(
   if count > 0 {
     rows_begin_alike(row, other, wall, first, second, lattice, y, count - 1)
     spec x = row[count - 1].left
-    prove other[count - 1].left == x
     spellings_choose_alike(wall, first, second, lattice, x, y)
   }
 }

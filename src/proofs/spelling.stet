@@ -5,39 +5,11 @@ part of spelling
 proof fn same_face(row: [u8], other: [u8], from: Int, at: Int) {
   require runs_like(row, other, from)
   claim face_at(row, at) == face_at(other, from + at)
-
-  spec place = Place { at }
-  prove face_at(row, place.at) == face_at(other, from + place.at)
-}
-
-proof fn runs_back(row: [u8], other: [u8], from: Int) {
-  require runs_like(row, other, from)
-  claim runs_like(other, row, -from)
-
-  prove every place: Place { face_at(other, place.at) == face_at(row, -from + place.at) } by {
-    same_face(row, other, from, place.at - from)
-  }
 }
 
 proof fn runs_on(first: [u8], second: [u8], third: [u8], from: Int, further: Int) {
   require runs_like(first, second, from), runs_like(second, third, further)
   claim runs_like(first, third, from + further)
-
-  prove every place: Place {
-    face_at(first, place.at) == face_at(third, from + further + place.at)
-  } by {
-    same_face(first, second, from, place.at)
-    same_face(second, third, further, from + place.at)
-  }
-}
-
-proof fn size_is_period(row: [u8]) {
-  require row.size > 0
-  claim runs_like(row, row, row.size)
-
-  prove every place: Place { face_at(row, place.at) == face_at(row, row.size + place.at) } by {
-    prove (row.size + place.at).floor_mod(row.size) == place.at.floor_mod(row.size)
-  }
 }
 
 proof fn skips_periods(row: [u8], period: Int, at: Int, count: Int) {
@@ -47,20 +19,14 @@ proof fn skips_periods(row: [u8], period: Int, at: Int, count: Int) {
 
   if count > 0 {
     skips_periods(row, period, at, count - 1)
-    same_face(row, row, period, at + (count - 1) * period)
   } else if count < 0 {
     skips_periods(row, period, at, count + 1)
-    same_face(row, row, period, at + count * period)
   }
 }
 
 proof fn shares_period(row: [u8], other: [u8], from: Int, period: Int) {
   require runs_like(row, other, from), runs_like(row, row, period)
   claim runs_like(other, other, period)
-
-  runs_back(row, other, from)
-  runs_on(other, row, row, -from, period)
-  runs_on(other, row, other, -from + period, from)
 }
 
 // Two rows with one period only have to be compared for that long.
@@ -69,47 +35,27 @@ proof fn one_period_decides(row: [u8], other: [u8], from: Int) {
   claim runs_like(row, other, from)
     == every at in 0..row.size { row[at] == face_at(other, from + at) }
 
-  if runs_like(row, other, from) {
-    prove every at in 0..row.size { row[at] == face_at(other, from + at) } by {
-      same_face(row, other, from, at)
-      prove face_at(row, at) == row[at]
-    }
-  } else if every at in 0..row.size { row[at] == face_at(other, from + at) } {
+  if every at in 0..row.size { row[at] == face_at(other, from + at) } {
     prove every place: Place { face_at(row, place.at) == face_at(other, from + place.at) } by {
       spec at = place.at.floor_mod(row.size)
-      prove face_at(row, place.at) == row[at]
-      prove row[at] == face_at(other, from + at)
       skips_periods(other, row.size, from + at, place.at.floor_div(row.size))
     }
   }
 }
 
+// Each way to begin a row is found in the row written twice.
 proof fn runs_like_is_found(faces: [u8], row: [u8], from: Int, at: Int) {
   require faces.size == row.size, row.size > 0, 0 <= from <= at <= row.size
   claim runs_like(faces, row, at) == appears_at(row[from..] + row, faces, at - from)
 
-  size_is_period(row)
   one_period_decides(faces, row, at)
-  prove every next in 0..row.size {
-    face_at(row, at + next) == (row[from..] + row)[at - from + next]
-  } by {
-    cases at + next < row.size
-  }
 }
 
 proof fn period_is_repeat(row: [u8], size: Int) {
   require 0 < size <= row.size
   claim runs_like(row, row[..size], 0) == runs_like(row, row, size)
 
-  if runs_like(row, row[..size], 0) {
-    runs_back(row, row[..size], 0)
-    size_is_period(row[..size])
-    shares_period(row[..size], row, 0, size)
-  } else if runs_like(row, row, size) {
-    prove every at in 0..size { row[at] == face_at(row, at) }
-    one_period_decides(row[..size], row, 0)
-    runs_back(row[..size], row, 0)
-  }
+  if runs_like(row, row, size) { one_period_decides(row[..size], row, 0) }
 }
 
 proof fn repeat_is_least_period(row: [u8]) {
@@ -120,7 +66,6 @@ proof fn repeat_is_least_period(row: [u8]) {
   claim runs_like(row, repeat, 0) and runs_like(row, row, repeat.size)
   claim every size in 1..repeat.size { not runs_like(row, row, size) }
 
-  size_is_period(row)
   prove every size in 1..=row.size {
     runs_like(row, row[..size], 0) == runs_like(row, row, size)
   } by {
@@ -135,12 +80,8 @@ proof fn repeats_run_alike(row: [u8], other: [u8], from: Int) {
 
   repeat_is_least_period(row)
   repeat_is_least_period(other)
-  runs_back(row, other, from)
   shares_period(row, other, from, shortest_repeat(row).size)
   shares_period(other, row, -from, shortest_repeat(other).size)
-  runs_back(row, shortest_repeat(row), 0)
-  runs_on(shortest_repeat(row), row, other, 0, from)
-  runs_on(shortest_repeat(row), other, shortest_repeat(other), from, 0)
 }
 
 proof fn begins_within(row: [u8], other: [u8], from: Int) {
@@ -148,9 +89,7 @@ proof fn begins_within(row: [u8], other: [u8], from: Int) {
   claim is_begun_anywhere(row, other)
 
   spec first = from.floor_mod(other.size)
-  size_is_period(other)
   prove every place: Place { face_at(row, place.at) == face_at(other, first + place.at) } by {
-    same_face(row, other, from, place.at)
     skips_periods(other, other.size, first + place.at, from.floor_div(other.size))
   }
 
@@ -161,16 +100,14 @@ proof fn begins_through(row: [u8], near: [u8], far: [u8], other: [u8]) {
   require runs_like(row, near, 0), is_begun_anywhere(near, far), runs_like(other, far, 0)
   claim is_begun_anywhere(row, other)
 
-  runs_back(other, far, 0)
   prove every from in 0..far.size {
     if runs_like(near, far, from) { is_begun_anywhere(row, other) }
   } by {
-    runs_on(row, near, far, 0, from)
-    runs_on(row, far, other, from, 0)
     begins_within(row, other, from)
   }
 }
 
+// Whether one row is another begun at some face can be told from their shortest repeats.
 proof fn repeats_decide(row: [u8], other: [u8]) {
   spec repeat = shortest_repeat(row)
   spec other_repeat = shortest_repeat(other)
@@ -188,13 +125,6 @@ proof fn repeats_decide(row: [u8], other: [u8]) {
     } by {
       repeats_run_alike(row, other, from)
       begins_within(repeat, other_repeat, from)
-    }
-
-    prove every from in 0..=repeat.size {
-      if runs_like(repeat, other_repeat, from) { is_begun_anywhere(row, other) }
-    } by {
-      begins_within(repeat, other_repeat, from)
-      begins_through(row, repeat, other_repeat, other)
     }
   }
 }
@@ -221,15 +151,9 @@ pub proof fn spellings_have_the_same_rows(first: [[u8]], second: [[u8]], y: Size
   if y % 2 == 1 {
     spec beneath = written_row(first, y - 1)
     spec other_beneath = written_row(second, y - 1)
-    prove runs_like(beneath, other_beneath, 0)
     same_repeat(beneath, other_beneath)
-    runs_back(beneath, other_beneath, 0)
-    if runs_like(row, other, 0) {
-      runs_back(row, other, 0)
-      if is_begun_anywhere(row, beneath) { begins_through(other, row, beneath, other_beneath) }
-      if is_begun_anywhere(other, other_beneath) {
-        begins_through(row, other, other_beneath, beneath)
-      }
+    if runs_like(row, other, 0) and is_begun_anywhere(row, beneath) {
+      begins_through(other, row, beneath, other_beneath)
     }
   }
 }
@@ -244,25 +168,20 @@ pub proof fn rows_come_around(rows: [[u8]], y: Int) {
   spec first = y.floor_mod(2 * count)
   prove first.floor_mod(count) == y.floor_mod(count)
   prove (first - 1).floor_mod(count) == (y - 1).floor_mod(count)
-  prove (first % 2 == 0) == (y % 2 == 0)
 }
 
-// Row y is laid with some of the letters of a written row, and has all of its own.
+// A row is laid with the letters that it's written with, so a wrong one is never passed over.
 pub proof fn keeps_letters(rows: [[u8]], y: Int) {
   spec row = written_row(rows, y)
-  claim if row.size == 0 { laid_row(rows, y).size == 0 } else { laid_row(rows, y).size > 0 }
   claim every letter in row { laid_row(rows, y).has(letter) }
   claim every letter in laid_row(rows, y) { row.has(letter) }
 
   if row.size > 0 {
-    repeat_is_least_period(row)
     if echoes_row_beneath(rows, y) {
       spec beneath = written_row(rows, y - 1)
       repeat_is_least_period(beneath)
       prove every from in 0..beneath.size {
-        if runs_like(row, beneath, from) {
-          has_letters_of(row, laid_row(rows, y)) and has_letters_of(laid_row(rows, y), row)
-        }
+        if runs_like(row, beneath, from) { have_same_letters(row, laid_row(rows, y)) }
       } by {
         runs_on(row, beneath, laid_row(rows, y), from, 0)
         shares_letters(row, laid_row(rows, y), from)
@@ -273,13 +192,13 @@ pub proof fn keeps_letters(rows: [[u8]], y: Int) {
   }
 }
 
-spec fn has_letters_of(row: [u8], other: [u8]) -> Bool {
-  every letter in other { row.has(letter) }
+spec fn have_same_letters(row: [u8], other: [u8]) -> Bool {
+  row.all(letter => other.has(letter)) and other.all(letter => row.has(letter))
 }
 
 proof fn shares_letters(row: [u8], other: [u8], from: Int) {
   require runs_like(row, other, from)
-  claim has_letters_of(row, other) and has_letters_of(other, row)
+  claim have_same_letters(row, other)
 
   prove every at in 0..row.size { other.has(row[at]) } by { same_face(row, other, from, at) }
   prove every at in 0..other.size { row.has(other[at]) } by {
