@@ -1,5 +1,5 @@
 // These tests run the real main on a simulated machine.
-import server/scenarios { CommandResult, read_file, run_command }
+import server/scenarios { CommandResult, read_file, run_command, write_file }
 
 fn with_tool(scene: fn()) { scenarios.run(main, autostart: false, scene) }
 
@@ -123,6 +123,25 @@ test "the largest numbers that are allowed don't overflow" with scenarios {
     largest = "1000000000,1000000000,1000000000,1000000000"
     expect refusal("--width 1000000000 --height 1000000000 --window {largest}")
       == "diamonds: window {largest} goes past the edge of the wall"
+  })
+}
+
+test "a wall that's too large is refused, and no file is made or changed" with scenarios {
+  with_tool(() => {
+    write_file("old.svg", "an earlier wall")
+    for wall in [
+      "--width 500001 --height 1 --door 10,20,1",
+      "--width 1 --height 500001",
+      "--width 1000 --height 501 --door 0,1000,501",
+      "--width 10000 --height 2000",
+      "--width 1000000000 --height 1000000000",
+    ] {
+      for out in ["-o wall.svg", "-o old.svg", ""] {
+        message = refusal("{wall} {out}")
+        expect message.contains("500,000") and message.contains("quarter bricks and rows")
+        expect read_file("wall.svg") is none and read_file("old.svg") == "an earlier wall"
+      }
+    }
   })
 }
 
