@@ -89,6 +89,7 @@ pub type Wall {
   pub readonly height: Length,
   pub readonly openings: List<Opening>,
 }
+  claim @width * @height <= 500_000
   claim openings_fit(@openings, @width, @height)
 
 pub type WallError = outside(Opening) | overlap(Opening, Opening)
@@ -96,7 +97,7 @@ pub type WallError = outside(Opening) | overlap(Opening, Opening)
 // Openings may touch each other and the wall's edges, but may not cross them.
 pub fn Wall.new(width: Length, height: Length, take openings: List<Opening>) -> Wall {
   claim never panics
-  claim succeeds == openings_fit(old openings, width, height)
+  claim succeeds == (width * height <= 500_000 and openings_fit(old openings, width, height))
   claim if succeeds {
     result.width == width and result.height == height and result.openings == old openings
   }
