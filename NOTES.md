@@ -1,7 +1,7 @@
 # Notes
 
 ## Open questions about the spec
-- **How large may a wall be?** The spec sets no limit, so no wall is refused for its area. One that's given in millimeters by mistake, such as 10,000 by 2,000, takes 1.4 GB of memory and makes a 680 MB picture without a warning. Far larger ones run out of memory or never finish, and from a million rows up the side ruler's numbers can be cut off. The alternative is to refuse a wall above an area that the owner chooses.
+None.
 
 ## Rules that must always hold
 1. Every row fills its span exactly: no gap, no overlap, and no brick in an opening or past the wall's end.
@@ -11,6 +11,7 @@
 5. A brick is only cut where it touches the wall's end or an opening.
 6. The picture shows the wall that was laid, and its counts are those of the picture.
 7. Two spellings of one bond, by the README's two rules, lay the very same bricks on every wall.
+8. A wall is refused for its size just when its width times its height is over 500,000. A refusal prints no picture, and neither creates nor changes the `-o` file.
 
 ## Other rules
 - A height is a count of rows: a brick is 4 long, 2 wide and 1 high.
@@ -23,4 +24,4 @@
 - Where a stretcher and a header would both do, the row takes the one that bridges the corner of an opening. A dark header, a nearby edge or a second corner can still put a joint in line with the opening's side. A stretcher isn't split for a corner that can't be bridged.
 - Openings may touch each other and the wall's edges. Lintels, and whether the wall would stand, are left to the builder.
 - The counts are of pieces in the face of the wall, with nothing for waste or for a second leaf.
-- No number may be over 1,000,000,000, so that nothing overflows. The whole picture is held in memory.
+- No number may be over 1,000,000,000, so that nothing overflows. One that is gets its option's own message, and not the one about a wall's size. A wall that's too large is refused before its openings are looked at.

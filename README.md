@@ -14,7 +14,7 @@ wide, a short one (a header) is 2, and a row is 1 high.
 
 | Option | Meaning |
 |-|-|
-| `--width N`, `--height N` | The size of the wall |
+| `--width N`, `--height N` | The size of the wall, in quarter bricks and rows. Its width times its height may be at most 500,000, as in 1,000 by 500, whatever its openings |
 | `--door LEFT,WIDTH,HEIGHT` | An opening on the ground. Repeat it for more |
 | `--window LEFT,BOTTOM,WIDTH,HEIGHT` | An opening at any height. Repeat it for more |
 | `--bond FACES` | Long (`L`) and short (`S`) faces, with `/` between rows, from the bottom up. Every other row is moved along for you. `LS` is Flemish and the default, `L/S` English, `LLS` monk and `LLLS` Flemish garden wall |
@@ -29,13 +29,14 @@ capitals:
   like the row beneath. So `LS/SL` is laid as `LS`, `SL/LS` as `SL`, and `LLSLLS/SLL` as `LLS`. But
   `LS/LS/SL/SL` isn't `LS`, since its third row isn't one that's moved.
 
-It exits with 2 for bad input, such as openings that overlap or leave the wall, and with 1 if the
-picture can't be written.
+It exits with 2 for bad input, such as a wall that's too large or openings that overlap or leave it,
+and with 1 if the picture can't be written.
 
 ## What's proved
 Of what it's given (src/wall.stet, src/bond.stet and src/spelling.stet):
-- The wall has the size and the openings that it was given. It's refused just when an opening leaves
-  it or two overlap, and the refusal names openings that are at fault.
+- The wall has the size and the openings that it was given. It's refused for its size just when its
+  width times its height is over 500,000. Otherwise it's refused just when an opening leaves it or
+  two overlap, and the refusal names openings that are at fault.
 - A bond is refused just when a row is empty or has anything but L and S, in upper or lower case.
   Its joints are where its letters put them, by the two rules above, with every other row moved
   along.
@@ -60,16 +61,16 @@ For every wall that it lays (the claims are in src/plan.stet):
   middle of the wall, to within half a unit each way.
 
 These proofs start after the options have been read, and stop before the picture is drawn. They cover
-the runs that finish. Overflow and indexes are checked at run time, and a wall that's too large for
-memory isn't refused beforehand.
+the runs that finish. Overflow and indexes are checked at run time.
 
 ## What's only tested
-- Reading the options and passing them on, the messages and the exit codes.
+- Reading the options and passing them on, the messages and the exit codes, and that a refusal
+  leaves the `-o` file alone.
 - The picture and its counts. The tests read the SVG of generated walls back into shapes on the page,
   and check the place of each brick, door, window and ruler mark, that nothing else covers the wall,
   the colors and the table, and that each text fits on the page in a wide font. They don't check
   where the bars inside an opening are.
 - That the best centered shift is also the nearest to being symmetric, as a mirror shows it.
 
-test/run.py runs the built program, on a wall of 5,400 by 48 among others. From the SVG alone, it
-checks the rows, the joints, the dark and cut bricks, the number of diamonds and the counts again.
+test/run.py runs the built program, on the largest walls among others. From the SVG alone, it checks
+the rows, the joints, the dark and cut bricks, the number of diamonds and the counts again.

@@ -5,7 +5,7 @@ import system
 import ./bond { Bond }
 import ./elevation
 import ./plan { Plan }
-import ./wall { Length, Opening, OpeningKind, Position, Wall, max_length }
+import ./wall { Length, Opening, OpeningKind, Position, Wall, max_area, max_length }
 
 // Lays a brick wall with a lattice of dark diamonds, and draws it as SVG. Lengths and heights are
 // in quarter bricks from the bottom left corner. A brick is 4 long, 2 wide and 1 high.
@@ -78,6 +78,7 @@ fn main() -> u8 {
   openings = options.doors.map(door => door.opening) + options.windows.map(window => window.opening)
   garden_wall = Wall(options.width, options.height, openings) catch e {
     return report_error(2, match e {
+      :too_large => "the wall is too large: its width times its height may be at most {max_area.with_commas()}. Sizes are in quarter bricks and rows"
       :outside(opening) => "{opening.text()} goes past the edge of the wall"
       :overlap(first, second) => "{first.text()} overlaps {second.text()}"
     })

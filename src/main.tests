@@ -121,7 +121,7 @@ test "the largest numbers that are allowed don't overflow" with scenarios {
     expect outcome.exit_code == 0 and outcome.stdout.contains(">0 complete diamonds<")
 
     largest = "1000000000,1000000000,1000000000,1000000000"
-    expect refusal("--width 1000000000 --height 1000000000 --window {largest}")
+    expect refusal("--width 1000 --height 500 --window {largest}")
       == "diamonds: window {largest} goes past the edge of the wall"
   })
 }
@@ -135,6 +135,7 @@ test "a wall that's too large is refused, and no file is made or changed" with s
       "--width 1000 --height 501 --door 0,1000,501",
       "--width 10000 --height 2000",
       "--width 1000000000 --height 1000000000",
+      "--width 1000000000 --height 1000000000 --window 1000000000,1000000000,1000000000,1000000000",
     ] {
       for out in ["-o wall.svg", "-o old.svg", ""] {
         message = refusal("{wall} {out}")

@@ -4,6 +4,10 @@
 // Far beyond any real wall, and small enough that an area can't overflow.
 pub const max_length = 1_000_000_000
 
+// The most that a wall's width times its height may be. One that's given in millimeters by mistake
+// would otherwise fill the disk.
+pub const max_area = 500_000
+
 pub type Length = Int where 1 <= it <= max_length, "has to be from 1 to 1,000,000,000"
 pub type Position = Int where 0 <= it <= max_length
 
@@ -92,7 +96,7 @@ pub type Wall {
   claim @width * @height <= 500_000
   claim openings_fit(@openings, @width, @height)
 
-pub type WallError = outside(Opening) | overlap(Opening, Opening)
+pub type WallError = too_large | outside(Opening) | overlap(Opening, Opening)
 
 // Openings may touch each other and the wall's edges, but may not cross them.
 pub fn Wall.new(width: Length, height: Length, take openings: List<Opening>) -> Wall {
@@ -101,6 +105,8 @@ pub fn Wall.new(width: Length, height: Length, take openings: List<Opening>) -> 
   claim if succeeds {
     result.width == width and result.height == height and result.openings == old openings
   }
+
+  claim (fails WallError.too_large) == (width * height > 500_000)
 
   // A refusal names openings that are really at fault.
   claim if fails WallError.outside(opening) {
@@ -111,6 +117,8 @@ pub fn Wall.new(width: Length, height: Length, take openings: List<Opening>) -> 
     share_a_square(first, second)
       and any at, opening in old openings { opening == second and (old openings)[..at].has(first) }
   }
+
+  if width * height > max_area { fail WallError.too_large }
 
   for at, opening in openings {
     if opening.sticks_out(width, height) { fail WallError.outside(opening) }

@@ -25,6 +25,13 @@ test "an opening may reach the wall's edges, but not pass them" {
   expect Wall(5, 1, [door]) fails :outside(_)
 }
 
+test "a wall's width times its height may be 500,000, and no more" {
+  (width, height) = each((1_000, 500), (500_000, 1), (1, 500_000), (707, 707))
+  expect Wall(width, height, []) succeeds
+  expect Wall(width + 1, height, []) fails :too_large
+  expect Wall(width, height + 1, []) fails :too_large
+}
+
 test "openings may touch, but not overlap" {
   expect Wall(9, 9, [door, window(5, 0, 2, 2), window(0, 0, 2, 2), window(2, 2, 3, 1)]).width == 9
   expect Wall(9, 9, [door, window(4, 1, 2, 2)]) fails :overlap(_, _)

@@ -3,6 +3,7 @@
 import os
 import subprocess
 from collections import Counter
+from pathlib import Path
 from xml.etree import ElementTree
 
 SVG = "{http://www.w3.org/2000/svg}"
@@ -59,3 +60,16 @@ assert check(9, 5, [(0, 0, 9, 5)], "L", 1_000) == 0
 
 # About 300 meters of garden wall, with a hundred openings.
 check(5_400, 48, [(20 + 53 * i, i % 4 * 7, 9 + i % 11, 20) for i in range(100)], "LLLS", 9)
+
+# The largest walls that are allowed.
+check(1_000, 500, [], "LS", 7)
+check(500_000, 1, [], "LSLS", 7)
+check(1, 500_000, [], "LS/SL", 7)
+
+# One that's given in millimeters is refused, and leaves the last picture as it was.
+before = Path("wall.svg").read_bytes()
+for out in ("wall.svg", "new.svg"):
+    command = [os.environ["PROGRAM"], "--width=10000", "--height=2000", "-o", out]
+    refusal = subprocess.run(command, capture_output=True, text=True, timeout=60)
+    assert (refusal.returncode, refusal.stdout) == (2, "") and "500,000" in refusal.stderr
+assert Path("wall.svg").read_bytes() == before and not Path("new.svg").exists()
