@@ -7,11 +7,6 @@ proof fn same_face(row: [u8], other: [u8], from: Int, at: Int) {
   claim face_at(row, at) == face_at(other, from + at)
 }
 
-proof fn runs_on(first: [u8], second: [u8], third: [u8], from: Int, further: Int) {
-  require runs_like(first, second, from), runs_like(second, third, further)
-  claim runs_like(first, third, from + further)
-}
-
 proof fn skips_periods(row: [u8], period: Int, at: Int, count: Int) {
   require runs_like(row, row, period)
   claim face_at(row, at + count * period) == face_at(row, at)
@@ -80,6 +75,8 @@ proof fn repeats_run_alike(row: [u8], other: [u8], from: Int) {
 
   repeat_is_least_period(row)
   repeat_is_least_period(other)
+
+  // Each has the other's least period too, so neither's can be the shorter.
   shares_period(row, other, from, shortest_repeat(row).size)
   shares_period(other, row, -from, shortest_repeat(other).size)
 }
@@ -116,8 +113,6 @@ proof fn repeats_decide(row: [u8], other: [u8]) {
       and any from in 0..=repeat.size { runs_like(repeat, other_repeat, from) })
 
   if row.size > 0 and other.size > 0 {
-    repeat_is_least_period(row)
-    repeat_is_least_period(other)
     prove every from in 0..other.size {
       if runs_like(row, other, from) {
         repeat.size == other_repeat.size and is_begun_anywhere(repeat, other_repeat)
@@ -179,12 +174,13 @@ pub proof fn keeps_letters(rows: [[u8]], y: Int) {
   if row.size > 0 {
     if echoes_row_beneath(rows, y) {
       spec beneath = written_row(rows, y - 1)
+
+      // The row beneath runs like its repeat, which is what's laid.
       repeat_is_least_period(beneath)
       prove every from in 0..beneath.size {
         if runs_like(row, beneath, from) { have_same_letters(row, laid_row(rows, y)) }
       } by {
-        runs_on(row, beneath, laid_row(rows, y), from, 0)
-        shares_letters(row, laid_row(rows, y), from)
+        shares_letters(row, laid_row(rows, y), from)  // Rows that run alike have the same letters.
       }
     } else {
       shares_letters(row, laid_row(rows, y), 0)
