@@ -129,14 +129,13 @@ pub fn draw(plan: Plan) -> Text {
   table_top = page_y(wall, 0) + ruler_height
   width = 2 * margin + max(wall.width * unit, max(caption.size * letter_width, table_width))
   height = table_top + Kind.all.size * line_height + 36
-  title = plan.complete_diamonds.with_noun("complete diamond", "complete diamonds")
   openings = wall.openings.map(opening => draw_opening(wall, opening))
 
   page: Html = """
     <svg xmlns='http://www.w3.org/2000/svg' width='{width}' height='{height}' viewBox='0 0 {width} {height}' font-family='Georgia, serif' font-size='14' fill='{ink}'>
     <title>Diamonds in a brick wall</title>
     <rect width='{width}' height='{height}' fill='#faf6ec'/>
-    <text x='{margin}' y='42' font-size='22'>{title}</text>
+    <text x='{margin}' y='42' font-size='22'>{plan.heading()}</text>
     <text x='{margin}' y='66'>{caption}</text>
     {draw_bricks(plan)}
     {openings}{draw_rulers(wall)}

@@ -4,6 +4,7 @@ import io
 import system
 import ./bond { Bond }
 import ./elevation
+import ./listing
 import ./plan { Plan }
 import ./wall { Length, Opening, OpeningKind, Position, Wall, max_area, max_length }
 
@@ -16,7 +17,8 @@ data Options {
   windows: List<Window>,      // an opening at any height
   bond: Bond = bond.flemish,  // long (L) and short (S) faces, with / between rows
   diamond: Side = 7,          // dark headers along each side of a diamond
-  out: cli.File?,             // where to save the SVG, if not to standard output
+  rows: Bool,                 // list each row's bricks as text, in place of the SVG
+  out: cli.File?,             // where to save the SVG or the list, if not to standard output
 }
 
 Options is cli.Cli {
@@ -85,9 +87,14 @@ fn main() -> u8 {
   }
 
   laid = Plan(garden_wall, options.bond, options.diamond - 1)
-  svg = elevation.draw(laid)
-  io.save_or_print(options.out?.path(), add => add(svg)) catch e {
-    return report_error(1, "couldn't write the picture: {e}")
+  (name, output) = if options.rows {
+    ("list", listing.write(laid))
+  } else {
+    ("picture", elevation.draw(laid))
+  }
+
+  io.save_or_print(options.out?.path(), add => add(output)) catch e {
+    return report_error(1, "couldn't write the {name}: {e}")
   }
 
   if laid.complete_diamonds == 0 {

@@ -185,3 +185,36 @@ test "a picture that can't be saved is an error" with scenarios {
     expect outcome.exit_code == 1 and outcome.stderr.contains("couldn't write the picture")
   })
 }
+
+test "the rows are listed, with one gap for openings that touch" with scenarios {
+  with_tool(() => {
+    stdout = """
+      2 complete diamonds
+      1: D 2S D S (4) L D 2S
+      2: Q D S 2D Q (6) Q 2D T
+      3: S 2D S D (6) D S 2D
+      4: T D 2S D 2S D 2S D Q
+      5: S 2D S 2D S 2D S 2D
+      6: Q D S 2D S 2D S 2D T
+      7: D 2S D 2S D 2S D 2S
+      total: 1L 30S 3T 5Q 37D\n
+      """
+    expect run_command(
+      "--width 24 --height 7 --bond LS --diamond 4 --door 10,4,3 --window 14,1,2,2 --rows"
+    ) == CommandResult { stdout }
+  })
+}
+
+test "the list is saved as a picture is, and has the same warning" with scenarios {
+  with_tool(() => {
+    arguments = "--width 13 --height 13 --rows"
+    printed = run_command(arguments)
+    expect printed.stdout.starts_with("0 complete diamonds\n1: ")
+    expect printed.stderr.contains("no shift leaves a diamond complete")
+    expect run_command("{arguments} -o rows.txt") == CommandResult { stderr: printed.stderr }
+    expect read_file("rows.txt") == printed.stdout
+
+    outcome = run_command("{arguments} -o missing/rows.txt")
+    expect outcome.exit_code == 1 and outcome.stderr.contains("couldn't write the list")
+  })
+}

@@ -78,3 +78,7 @@ pub proof fn spellings_lay_the_same_bricks(wall: Wall, first: Bond, second: Bond
 pub fn Plan.count(self, kind: Kind) -> Int {
   @rows.sum(row => row.count(brick => brick.kind == kind))
 }
+
+pub fn Plan.heading(self) -> Text {
+  @complete_diamonds.with_noun("complete diamond", "complete diamonds")
+}

@@ -9,12 +9,12 @@ import ./bond { Bond, spellings_have_the_same_joints }
 import ./lattice { Lattice }
 import ./wall { Position, Wall }
 
-pub table Kind  | width: Int | color: Str | cut: Str {
-  stretcher     | 4          | "red"      | "whole stretcher"
-  header        | 2          | "red"      | "whole header"
-  three_quarter | 3          | "red"      | "cut to three quarters"
-  closer        | 1          | "red"      | "cut to one quarter"
-  dark_header   | 2          | "dark"     | "whole header"
+pub table Kind  | width: Int | letter: Str | color: Str | cut: Str {
+  stretcher     | 4          | "L"         | "red"      | "whole stretcher"
+  header        | 2          | "S"         | "red"      | "whole header"
+  three_quarter | 3          | "T"         | "red"      | "cut to three quarters"
+  closer        | 1          | "Q"         | "red"      | "cut to one quarter"
+  dark_header   | 2          | "D"         | "dark"     | "whole header"
 }
 
 pub data Brick { left: Position, kind: Kind }
