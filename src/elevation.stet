@@ -123,9 +123,17 @@ fn draw_table(plan: Plan, top: Int) -> Html {
     """
 }
 
+fn caption_for(plan: Plan) -> Text {
+  wall = plan.wall
+  var caption = "Wall {wall.width} by {wall.height} quarter bricks, bond {plan.bond.text()}, diamonds of {plan.lattice.radius + 1} headers a side"
+  if wall.borders.plinth > 0 { caption.add(", plinth {wall.borders.plinth}") }
+  if wall.borders.top > 0 { caption.add(", top {wall.borders.top}") }
+  caption
+}
+
 pub fn draw(plan: Plan) -> Text {
   wall = plan.wall
-  caption = "Wall {wall.width} by {wall.height} quarter bricks, bond {plan.bond.text()}, diamonds of {plan.lattice.radius + 1} headers a side"
+  caption = caption_for(plan)
   table_top = page_y(wall, 0) + ruler_height
   width = 2 * margin + max(wall.width * unit, max(caption.size * letter_width, table_width))
   height = table_top + Kind.all.size * line_height + 36

@@ -2,6 +2,7 @@ import ./bond
 import ./lattice { Radius }
 import ./page { Area, Page, Shape, read_page }
 import ./samples { WallSample }
+import ./wall { Borders }
 
 fn attribute(line: Str, name: Str) -> Str {
   (_, some(rest)) = line.cut_text(" {name}=") else panic("no such attribute")
@@ -232,4 +233,16 @@ test "a door is green and a window is blue, under a caption that describes the w
     "3 complete diamonds",
     "Wall 30 by 9 quarter bricks, bond L/S, diamonds of 4 headers a side",
   ]
+}
+
+test "the caption gives the borders that the wall has" {
+  (borders, ending) = each(
+    (Borders { plinth: 4 }, "plinth 4"),
+    (Borders { top: 1 }, "top 1"),
+    (Borders { plinth: 1, top: 3 }, "plinth 1, top 3"),
+  )
+
+  labels = page_of(Wall(30, 9, [], borders)).shapes.filter(shape => shape.form == :label)
+  expect labels[1].words
+    == "Wall 30 by 9 quarter bricks, bond LS, diamonds of 4 headers a side, {ending}"
 }

@@ -61,7 +61,7 @@ pub spec fn has_room_for_diamond(wall: Wall, center_x: Int, center_y: Int, radiu
   every x: Int {
     every y: Int {
       if is_on_outline(center_x, center_y, radius, x, y) {
-        wall.needs_brick(x, y) and wall.needs_brick(x + 1, y)
+        wall.may_be_dark(x, y) and wall.may_be_dark(x + 1, y)
       }
     }
   }
@@ -117,11 +117,11 @@ fn breaks_outline(opening: Opening, center: Point, radius: Radius) -> Bool {
 pub fn is_complete(wall: Wall, center: Point, radius: Radius) -> Bool {
   claim result == has_room_for_diamond(wall, center.x, center.y, radius)
 
-  // If the diamond passes an edge of the wall, one of its tips does.
+  // If the diamond passes an edge of the wall or enters the border along it, one of its tips does.
   prove is_on_outline(center.x, center.y, radius, center.x - radius, center.y)
   prove is_on_outline(center.x, center.y, radius, center.x + radius, center.y)
 
   radius <= center.x <= wall.width - 2 - radius
-    and radius <= center.y <= wall.height - 1 - radius
+    and wall.borders.plinth + radius <= center.y <= wall.height - wall.borders.top - 1 - radius
     and not wall.openings.any(opening => breaks_outline(opening, center, radius))
 }

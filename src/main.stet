@@ -6,7 +6,7 @@ import ./bond { Bond }
 import ./elevation
 import ./listing
 import ./plan { Plan }
-import ./wall { Length, Opening, OpeningKind, Position, Wall, max_area, max_length }
+import ./wall { Borders, Depth, Length, Opening, OpeningKind, Position, Wall, max_area, max_length }
 
 // Lays a brick wall with a lattice of dark diamonds, and draws it as SVG. Lengths and heights are
 // in quarter bricks from the bottom left corner. A brick is 4 long, 2 wide and 1 high.
@@ -17,6 +17,8 @@ data Options {
   windows: List<Window>,      // an opening at any height
   bond: Bond = bond.flemish,  // long (L) and short (S) faces, with / between rows
   diamond: Side = 7,          // dark headers along each side of a diamond
+  plinth: Depth = 0,          // rows at the bottom with no dark headers
+  top: Depth = 0,             // rows at the top with no dark headers
   rows: Bool,                 // list each row's bricks as text, in place of the SVG
   out: cli.File?,             // where to save the SVG or the list, if not to standard output
 }
@@ -78,11 +80,13 @@ fn report_error(exit_code: u8, message: Str) -> u8 {
 fn main() -> u8 {
   options = cli.read<Options>("diamonds") catch e { return cli.report(e) }
   openings = options.doors.map(door => door.opening) + options.windows.map(window => window.opening)
-  garden_wall = Wall(options.width, options.height, openings) catch e {
+  borders = Borders { plinth: options.plinth, top: options.top }
+  garden_wall = Wall(options.width, options.height, openings, borders) catch e {
     return report_error(2, match e {
       :too_large => "the wall is too large: its width times its height may be at most {max_area.with_commas()}. Sizes are in quarter bricks and rows"
       :outside(opening) => "{opening.text()} goes past the edge of the wall"
       :overlap(first, second) => "{first.text()} overlaps {second.text()}"
+      :no_row_between_borders => "the plinth and the top border leave no row between them"
     })
   }
 

@@ -162,7 +162,7 @@ test "a bad value is refused by its option's name" with scenarios {
   })
 }
 
-test "a bad opening, bond or diamond is refused by its option's name" with scenarios {
+test "a bad opening, bond, diamond or border is refused by its option's name" with scenarios {
   (option, value) = each(
     ("--door", "1,2"),
     ("--door", "1,0,2"),
@@ -172,6 +172,10 @@ test "a bad opening, bond or diamond is refused by its option's name" with scena
     ("--window", "9223372036854775807,1,1,1"),
     ("--bond", "SH"),
     ("--diamond", "2"),
+    ("--plinth", "-1"),
+    ("--plinth", "9223372036854775807"),
+    ("--top", "-1"),
+    ("--top", "1.5"),
   )
 
   with_tool(() => {
@@ -216,5 +220,54 @@ test "the list is saved as a picture is, and has the same warning" with scenario
 
     outcome = run_command("{arguments} -o missing/rows.txt")
     expect outcome.exit_code == 1 and outcome.stderr.contains("couldn't write the list")
+  })
+}
+
+test "a plinth and a top border are plain" with scenarios {
+  with_tool(() => {
+    stdout = """
+      4 complete diamonds
+      1: 6L S
+      2: T 10S T
+      3: 6L S
+      4: T 10S T
+      5: S 2D S 2D S 2D S 2D S
+      6: T D 2S D 2S D 2S D T
+      7: S 2D S 2D S 2D S 2D S
+      8: Q D S 2D S 2D S 2D S D Q
+      9: D 2S D L D 2S D L D
+      10: Q D S 2D S 2D S 2D S D Q
+      11: S 2D S 2D S 2D S 2D S
+      12: T D 2S D 2S D 2S D T
+      13: S 2D S 2D S 2D S 2D S
+      14: T 10S T
+      total: 14L 76S 10T 4Q 61D\n
+      """
+    expect run_command("--width 26 --height 14 --bond L/S --diamond 4 --plinth 4 --top 1 --rows")
+      == CommandResult { stdout }
+  })
+}
+
+test "a plinth and a top border have to leave a row between them" with scenarios {
+  with_tool(() => {
+    wall = "--width 40 --height 12 --bond LS --diamond 7"
+    for borders in [
+      "--plinth 8 --top 4",
+      "--plinth 12",
+      "--top 13",
+      "--plinth 1000000000 --top 1000000000",
+    ] {
+      expect refusal("{wall} {borders}")
+        == "diamonds: the plinth and the top border leave no row between them"
+    }
+
+    expect run_command("{wall} --plinth 8 --top 3").exit_code == 0
+  })
+}
+
+test "borders of 0 change nothing" with scenarios {
+  with_tool(() => {
+    wall = "--width 30 --height 15 --door 2,4,6"
+    expect run_command("{wall} --plinth 0 --top 0") == run_command(wall)
   })
 }

@@ -1,4 +1,4 @@
-import ./samples { WallSample }
+import ./samples { WallSample, has_room_for_dark }
 
 type SmallRadius = Int where 2 <= it <= 6
 
@@ -60,6 +60,20 @@ test "a closer is between an edge and a dark header, or is a whole pier" (
         (false, true) => expect laid.has_dark(x + 1, y)
         (true, true) => panic("a closer is away from the edges")
       }
+    }
+  }
+}
+
+test "no dark header enters a border, and the lattice misses no other that has room" (
+  sample: WallSample,
+  pattern: SampleBond,
+  radius: SmallRadius,
+) {
+  laid = plan_for(sample, pattern, radius)
+  for y in 0..laid.wall.height {
+    for x in 0..laid.wall.width {
+      expect laid.has_dark(x, y)
+        == (laid.lattice.has_header(x, y) and has_room_for_dark(laid.wall, x, y))
     }
   }
 }
@@ -193,7 +207,8 @@ test "joints leave the bond only by a dark header, an edge or a corner that's br
   for y in 0..laid.wall.height {
     wanted = joints_of(pattern, y, laid.lattice.rising % 2, laid.wall.width)
     for x in 1..laid.wall.width {
-      if not laid.wall.has_room_for_header(x - 1, y) or laid.is_near_edge(x, y) { continue }
+      is_inside = laid.wall.is_solid(x - 1, y) and laid.wall.is_solid(x, y)
+      if not is_inside or laid.is_near_edge(x, y) { continue }
       if laid.touches_dark(x, y) {
         expect laid.has_joint(x, y)
       } else if [-2, 0, 2].any(by => laid.has_corner(x + by, y) and not laid.has_joint(x + by, y)) {

@@ -34,13 +34,17 @@ pub spec fn has_joint(row: [Brick], x: Int) -> Bool {
   row.any(brick => brick.left + brick.kind.width == x) and row.any(brick => brick.left == x)
 }
 
+// Whether this place is on the lattice, and has room for a header that's clear of the borders.
+spec fn wants_dark(wall: Wall, lattice: Lattice, x: Int, y: Int) -> Bool {
+  lattice.passes_through(x, y) and wall.may_be_dark(x, y) and wall.may_be_dark(x + 1, y)
+}
+
 // The dark bricks are whole headers, in just those places on the lattice that have room for one.
 pub spec fn follows_lattice(row: [Brick], wall: Wall, lattice: Lattice, y: Int) -> Bool {
   row.all(brick => (brick.kind.color == "dark") == (brick.kind == :dark_header))
     and row.all(brick => brick.kind != :dark_header or brick.kind.width == 2)
     and every x in 0..wall.width {
-      row.has(Brick { left: x, kind: :dark_header })
-        == (lattice.passes_through(x, y) and wall.needs_brick(x, y) and wall.needs_brick(x + 1, y))
+      row.has(Brick { left: x, kind: :dark_header }) == wants_dark(wall, lattice, x, y)
     }
 }
 
@@ -126,7 +130,7 @@ fn is_on_lap(lattice: Lattice, x: Int, y: Int) -> Bool { (x + y + lattice.fallin
 fn is_dark(wall: Wall, lattice: Lattice, x: Int, y: Int) -> Bool {
   claim if result { is_on_lap(lattice, x, y) }
 
-  lattice.has_header(x, y) and wall.has_room_for_header(x, y)
+  lattice.has_header(x, y) and wall.has_room_for_dark_header(x, y)
 }
 
 // Past this much room, the next edge has no bearing on which brick to lay.
@@ -171,13 +175,12 @@ fn prefers_header(wall: Wall, bond: Bond, lattice: Lattice, x: Int, y: Int) -> B
 // Whether a brick that starts on the lap at x will be forced: by the lattice, by an edge that's
 // three units on, or by a corner that a stretcher can bridge.
 spec fn forces_brick(wall: Wall, lattice: Lattice, x: Int, y: Int) -> Bool {
-  has_room = wall.needs_brick(x + 1, y)
-  if has_room and lattice.passes_through(x, y) { return true }
-  if not has_room or not wall.needs_brick(x + 2, y) { return false }
+  if wants_dark(wall, lattice, x, y) { return true }
+  if not wall.needs_brick(x + 1, y) or not wall.needs_brick(x + 2, y) { return false }
 
   not wall.needs_brick(x + 3, y)
     or has_corner(wall, x + 2, y)
-      and not lattice.passes_through(x + 2, y)
+      and not wants_dark(wall, lattice, x + 2, y)
       and (not wall.needs_brick(x + 4, y) or wall.needs_brick(x + 5, y))
 }
 

@@ -1,9 +1,26 @@
 // Small walls for generated tests. They're crowded, so that narrow piers and openings that touch
 // are common.
-import ./wall { Opening, Wall }
+import ./wall { Borders, Opening, Wall }
 
 pub data OpeningSample { left: u8, bottom: u8, width: u8, height: u8, may_be_door: Bool }
-pub data WallSample { width: u8, height: u8, openings: [OpeningSample?; 4] }
+pub data BordersSample { plinth: u8, top: u8 }
+
+pub data WallSample {
+  width: u8,
+  height: u8,
+  openings: [OpeningSample?; 4],
+  borders: BordersSample?,
+}
+
+// Returns any depth below the limit, but mostly a shallow one, which leaves room for diamonds.
+fn depth(sample: u8, limit: Int) -> Int {
+  Int(sample) % if sample < 224 { min(limit, 4) } else { limit }
+}
+
+fn BordersSample.borders(self, wall: Wall) -> Borders {
+  plinth = depth(@plinth, wall.height)
+  Borders { plinth, top: depth(@top, wall.height - plinth) }
+}
 
 pub fn WallSample.wall(self) -> Wall {
   width = 36 - Int(@width) % 36
@@ -24,5 +41,14 @@ pub fn WallSample.wall(self) -> Wall {
     built = Wall(width, height, built.openings + [opening]) catch :overlap(_, _) { continue }
   }
 
-  built
+  Wall(width, height, built.openings, @borders?.borders(built) else Borders {})
+}
+
+// The model: whether a unit square of the wall is in one of its borders.
+pub fn is_in_border(wall: Wall, y: Int) -> Bool {
+  y < wall.borders.plinth or y >= wall.height - wall.borders.top
+}
+
+pub fn has_room_for_dark(wall: Wall, left: Int, y: Int) -> Bool {
+  [left, left + 1].all(x => wall.is_solid(x, y) and not is_in_border(wall, y))
 }

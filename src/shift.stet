@@ -54,7 +54,15 @@ fn score_shifts(wall: Wall, radius: Radius) -> Map<Lattice, Size> {
 
 // How far the middle of a header at x is from the middle of the wall, in half units.
 spec fn off_across(wall: Wall, x: Int) -> Int { (2 * x + 2 - wall.width).abs() }
-spec fn off_up(wall: Wall, y: Int) -> Int { (2 * y + 1 - wall.height).abs() }
+
+// The same for row y. The wall's middle is halfway between the plinth and the top border.
+spec fn off_up(wall: Wall, y: Int) -> Int {
+  rows_below = y - wall.borders.plinth
+  rows_above = wall.height - wall.borders.top - (y + 1)
+  (rows_below - rows_above).abs()
+}
+
+fn twice_middle_height(wall: Wall) -> Int { wall.borders.plinth + wall.height - wall.borders.top }
 
 // The distance from n to the nearest multiple of `spacing`.
 fn distance_to_multiple(n: Int, spacing: Int) -> Int {
@@ -96,7 +104,7 @@ fn distance_up(lattice: Lattice, wall: Wall) -> Int {
     any y: Int { lattice.has_center(x, y) and result == off_up(wall, y) }
   }
 
-  offset = lattice.falling - lattice.rising + 1 - wall.height
+  offset = lattice.falling - lattice.rising + 1 - twice_middle_height(wall)
 
   // These are the rows on either side of the middle.
   proof diagonal_has_centers(lattice, -offset.floor_div(2 * lattice.radius))
@@ -154,6 +162,6 @@ pub fn best_shift(wall: Wall, radius: Radius) -> Choice {
   best =
     choices.max_by(choice => (choice.complete_diamonds, -distance_off_center(choice.lattice, wall)))
 
-  middle = Point { x: wall.width / 2 - 1, y: (wall.height - 1) / 2 }
+  middle = Point { x: wall.width / 2 - 1, y: (twice_middle_height(wall) - 1) / 2 }
   best else Choice { lattice: Lattice.around(middle, radius), complete_diamonds: 0 }
 }

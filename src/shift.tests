@@ -1,5 +1,5 @@
-import ./samples { WallSample }
-import ./wall { Opening }
+import ./samples { WallSample, has_room_for_dark }
+import ./wall { Borders, Opening }
 
 type SmallRadius = Int where 2 <= it <= 6
 
@@ -14,7 +14,7 @@ fn count_slowly(wall: Wall, radius: Int, x: Int, y: Int) -> Int {
         row = y + up * radius + rise
         for side in [-1, 1] {
           left = x + across * radius + side * (radius - rise.abs())
-          is_whole = is_whole and wall.is_solid(left, row) and wall.is_solid(left + 1, row)
+          is_whole = is_whole and has_room_for_dark(wall, left, row)
         }
       }
 
@@ -49,12 +49,13 @@ test "the winner has the most diamonds that the model can find" (
 // The model: mirrors the lattice's headers about lines ever farther from the wall's middle, until
 // they look the same. The distances are in half units.
 fn distance_slowly(wall: Wall, lattice: Lattice) -> Int {
+  (lowest, highest) = (wall.borders.plinth, wall.height - wall.borders.top - 1)
   var across = 0, up = 0
   while not [-across, across].any(by => mirrors(lattice, (x, y) => (wall.width + by - 2 - x, y))) {
     across += 1
   }
 
-  while not [-up, up].any(by => mirrors(lattice, (x, y) => (x, wall.height + by - 1 - y))) {
+  while not [-up, up].any(by => mirrors(lattice, (x, y) => (x, lowest + highest + by - y))) {
     up += 1
   }
 
@@ -116,4 +117,12 @@ test "the lattice leaves the middle to save a diamond from a door" {
 test "if no diamond can be complete, one is centered on the wall" {
   expect best_shift(Wall(40, 5, []), 4)
     == Choice { lattice: Lattice.around(Point { x: 19, y: 2 }, 4), complete_diamonds: 0 }
+}
+
+test "the middle is halfway between the plinth and the top border" {
+  borders = Borders { plinth: 7, top: 1 }
+  expect best_shift(Wall(16, 21, [], borders), 5)
+    == Choice { lattice: Lattice.around(Point { x: 7, y: 13 }, 5), complete_diamonds: 1 }
+  expect best_shift(Wall(40, 13, [], borders), 4)
+    == Choice { lattice: Lattice.around(Point { x: 19, y: 9 }, 4), complete_diamonds: 0 }
 }

@@ -10,6 +10,7 @@ pub const max_area = 500_000
 
 pub type Length = Int where 1 <= it <= max_length, "has to be from 1 to 1,000,000,000"
 pub type Position = Int where 0 <= it <= max_length
+pub type Depth = Int where 0 <= it <= max_length, "has to be from 0 to 1,000,000,000"
 
 pub type OpeningKind = door | window
 
@@ -88,22 +89,45 @@ pub Opening is Shown {
   }
 }
 
+// The parts of a wall that have no dark headers.
+pub data Borders {
+  plinth: Depth = 0,  // the bottom rows
+  top: Depth = 0,     // the top rows
+}
+
 pub type Wall {
   pub readonly width: Length,
   pub readonly height: Length,
   pub readonly openings: List<Opening>,
+  pub readonly borders: Borders,
 }
   claim @width * @height <= 500_000
   claim openings_fit(@openings, @width, @height)
+  claim @borders.plinth + @borders.top < @height
 
-pub type WallError = too_large | outside(Opening) | overlap(Opening, Opening)
+pub type WallError =
+  | too_large
+  | outside(Opening)
+  | overlap(Opening, Opening)
+  | no_row_between_borders
 
 // Openings may touch each other and the wall's edges, but may not cross them.
-pub fn Wall.new(width: Length, height: Length, take openings: List<Opening>) -> Wall {
+pub fn Wall.new(
+  width: Length,
+  height: Length,
+  take openings: List<Opening>,
+  borders: Borders = Borders {},
+) -> Wall {
   claim never panics
-  claim succeeds == (width * height <= 500_000 and openings_fit(old openings, width, height))
+  claim succeeds
+    == (width * height <= 500_000
+      and openings_fit(old openings, width, height)
+      and borders.plinth + borders.top < height)
   claim if succeeds {
-    result.width == width and result.height == height and result.openings == old openings
+    result.width == width
+      and result.height == height
+      and result.openings == old openings
+      and result.borders == borders
   }
 
   claim (fails WallError.too_large) == (width * height > 500_000)
@@ -127,7 +151,9 @@ pub fn Wall.new(width: Length, height: Length, take openings: List<Opening>) -> 
     }
   }
 
-  Wall { width, height, openings }
+  if borders.plinth + borders.top >= height { fail WallError.no_row_between_borders }
+
+  Wall { width, height, openings, borders }
 }
 
 // Whether the unit square at x in row y is in the wall, and in none of its openings.
@@ -141,6 +167,13 @@ pub fn Wall.is_solid(self, x: Int, y: Int) -> Bool {
   0 <= x < @width and 0 <= y < @height and not @openings.any(opening => opening.covers(x, y))
 }
 
-pub fn Wall.has_room_for_header(self, x: Int, y: Int) -> Bool {
-  @is_solid(x, y) and @is_solid(x + 1, y)
+// Whether the unit square at x in row y needs a brick, and is in no border.
+pub spec fn Wall.may_be_dark(self, x: Int, y: Int) -> Bool {
+  @needs_brick(x, y) and y >= @borders.plinth and @height - y > @borders.top
+}
+
+pub fn Wall.has_room_for_dark_header(self, x: Int, y: Int) -> Bool {
+  claim result == (@may_be_dark(x, y) and @may_be_dark(x + 1, y))
+
+  @borders.plinth <= y < @height - @borders.top and @is_solid(x, y) and @is_solid(x + 1, y)
 }
