@@ -52,7 +52,7 @@ fn draw_bricks(plan: Plan) -> Html {
 
 fn draw_opening(wall: Wall, opening: Opening) -> Html {
   x = page_x(opening.left)
-  y = page_y(wall, opening.top())
+  y = page_y(wall, opening.rect().top())
   width = opening.width * unit
   height = opening.height * unit
 

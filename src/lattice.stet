@@ -1,5 +1,6 @@
 // The lattice of dark headers, and the diamonds between its lines.
-import ./wall { Opening, Wall, max_length }
+import ./rect { Rect }
+import ./wall { Wall, max_length }
 
 // The number of rows from a diamond's center to its tip. At 1, every brick would be dark.
 pub type Radius = Int where 2 <= it <= max_length
@@ -79,32 +80,28 @@ fn distances(position: Int, low: Int, high: Int) -> (Int, Int) {
   (max(max(low - position, position - high), 0), max(position - low, high - position))
 }
 
-// An opening takes one of a diamond's headers unless it's wholly inside the outline or outside it.
-fn breaks_outline(opening: Opening, center: Point, radius: Radius) -> Bool {
-  claim result == any x in opening.left - 1..opening.left + opening.width {
-    any y in opening.bottom..opening.bottom + opening.height {
+// A rectangle takes one of a diamond's headers unless it's wholly inside the outline or outside it.
+fn breaks_outline(rect: Rect, center: Point, radius: Radius) -> Bool {
+  claim result == any x in rect.left - 1..rect.left + rect.width {
+    any y in rect.bottom..rect.bottom + rect.height {
       is_on_outline(center.x, center.y, radius, x, y)
     }
   }
 
-  // A header that starts just left of the opening still reaches into it.
-  (near_x, far_x) = distances(center.x, opening.left - 1, opening.right() - 1)
-  (near_y, far_y) = distances(center.y, opening.bottom, opening.top() - 1)
+  // A header that starts just left of the rectangle still reaches into it.
+  (near_x, far_x) = distances(center.x, rect.left - 1, rect.right() - 1)
+  (near_y, far_y) = distances(center.y, rect.bottom, rect.top() - 1)
 
   // This is a header that it takes, if there's any.
   spec across = min(far_x, radius - near_y)
   spec up = radius - across
-  spec hit_x = if opening.left - 1 <= center.x + across < opening.right() {
+  spec hit_x = if rect.left - 1 <= center.x + across < rect.right() {
     center.x + across
   } else {
     center.x - across
   }
 
-  spec hit_y = if opening.bottom <= center.y + up < opening.top() {
-    center.y + up
-  } else {
-    center.y - up
-  }
+  spec hit_y = if rect.bottom <= center.y + up < rect.top() { center.y + up } else { center.y - up }
 
   prove if near_x + near_y <= radius <= far_x + far_y {
     is_on_outline(center.x, center.y, radius, hit_x, hit_y)
@@ -123,5 +120,5 @@ pub fn is_complete(wall: Wall, center: Point, radius: Radius) -> Bool {
 
   radius <= center.x <= wall.width - 2 - radius
     and wall.borders.plinth + radius <= center.y <= wall.height - wall.borders.top - 1 - radius
-    and not wall.openings.any(opening => breaks_outline(opening, center, radius))
+    and not wall.openings.any(opening => breaks_outline(opening.rect(), center, radius))
 }

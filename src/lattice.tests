@@ -1,5 +1,5 @@
-fn window(left: wall.Position, bottom: wall.Position, width: wall.Length) -> Opening {
-  Opening { kind: :window, left, bottom, width, height: 1 }
+fn window(left: wall.Position, bottom: wall.Position, width: wall.Length) -> wall.Opening {
+  wall.Opening { kind: :window, left, bottom, width, height: 1 }
 }
 
 test "the lattice's lines surround the center that it was given" {

@@ -1,6 +1,8 @@
 // The wall and its openings. Everything is measured in quarter bricks from the bottom left corner,
 // and a row is one unit high.
 
+import ./rect { Rect, share_a_square }
+
 // Far beyond any real wall, and small enough that an area can't overflow.
 pub const max_length = 1_000_000_000
 
@@ -22,62 +24,16 @@ pub data Opening {
   height: Length,
 }
 
-pub fn Opening.right(self) -> Int { @left + @width }
-pub fn Opening.top(self) -> Int { @bottom + @height }
-
-pub fn Opening.covers(self, x: Int, y: Int) -> Bool {
-  @left <= x < @right() and @bottom <= y < @top()
-}
-
-spec fn Opening.takes(self, x: Int, y: Int) -> Bool {
-  0 <= x - @left < @width and 0 <= y - @bottom < @height
-}
-
-spec fn share_a_square(first: Opening, second: Opening) -> Bool {
-  any x: Int {
-    any y: Int { first.takes(x, y) and second.takes(x, y) }
-  }
-}
-
-spec fn Opening.is_within(self, width: Int, height: Int) -> Bool {
-  every x: Int {
-    every y: Int {
-      if @takes(x, y) { 0 <= x < width and 0 <= y < height }
-    }
-  }
+pub fn Opening.rect(self) -> Rect {
+  Rect { left: @left, bottom: @bottom, width: @width, height: @height }
 }
 
 // Each opening lies in a wall of this size, and no unit square is in two of them.
 spec fn openings_fit(openings: [Opening], width: Int, height: Int) -> Bool {
   every at, opening in openings {
-    opening.is_within(width, height)
-      and every earlier in 0..at { not share_a_square(openings[earlier], opening) }
+    opening.rect().is_within(width, height)
+      and every earlier in 0..at { not share_a_square(openings[earlier].rect(), opening.rect()) }
   }
-}
-
-fn Opening.sticks_out(self, width: Length, height: Length) -> Bool {
-  claim result == not @is_within(width, height)
-
-  // If any of its squares is outside, the top right one is.
-  prove @takes(@right() - 1, @top() - 1)
-
-  @right() > width or @top() > height
-}
-
-fn Opening.overlaps(self, other: Opening) -> Bool {
-  claim result == share_a_square(self, other)
-
-  // If they share any square, they share this one.
-  spec x = max(@left, other.left)
-  spec y = max(@bottom, other.bottom)
-  prove if x < min(@right(), other.right()) and y < min(@top(), other.top()) {
-    @takes(x, y) and other.takes(x, y)
-  }
-
-  @left < other.right()
-    and other.left < @right()
-    and @bottom < other.top()
-    and other.bottom < @top()
 }
 
 pub Opening is Shown {
@@ -134,19 +90,20 @@ pub fn Wall.new(
 
   // A refusal names openings that are really at fault.
   claim if fails WallError.outside(opening) {
-    (old openings).has(opening) and not opening.is_within(width, height)
+    (old openings).has(opening) and not opening.rect().is_within(width, height)
   }
 
   claim if fails WallError.overlap(first, second) {
-    share_a_square(first, second)
+    share_a_square(first.rect(), second.rect())
       and any at, opening in old openings { opening == second and (old openings)[..at].has(first) }
   }
 
   if width * height > max_area { fail WallError.too_large }
 
   for at, opening in openings {
-    if opening.sticks_out(width, height) { fail WallError.outside(opening) }
-    if openings[..at].first_where(earlier => earlier.overlaps(opening)) is some(earlier) {
+    if opening.rect().sticks_out(width, height) { fail WallError.outside(opening) }
+    if openings[..at].first_where(earlier => earlier.rect().overlaps(opening.rect()))
+        is some(earlier) {
       fail WallError.overlap(earlier, opening)
     }
   }
@@ -158,13 +115,15 @@ pub fn Wall.new(
 
 // Whether the unit square at x in row y is in the wall, and in none of its openings.
 pub spec fn Wall.needs_brick(self, x: Int, y: Int) -> Bool {
-  0 <= x < @width and 0 <= y < @height and every opening in @openings { not opening.takes(x, y) }
+  0 <= x < @width
+    and 0 <= y < @height
+    and every opening in @openings { not opening.rect().takes(x, y) }
 }
 
 pub fn Wall.is_solid(self, x: Int, y: Int) -> Bool {
   claim result == @needs_brick(x, y)
 
-  0 <= x < @width and 0 <= y < @height and not @openings.any(opening => opening.covers(x, y))
+  0 <= x < @width and 0 <= y < @height and not @openings.any(opening => opening.rect().covers(x, y))
 }
 
 // Whether the unit square at x in row y needs a brick, and is in no border.

@@ -1,0 +1,52 @@
+// Rectangles on the face of a wall.
+import ./wall { Length, Position }
+
+pub data Rect { left: Position, bottom: Position, width: Length, height: Length }
+
+pub fn Rect.right(self) -> Int { @left + @width }
+pub fn Rect.top(self) -> Int { @bottom + @height }
+
+pub fn Rect.covers(self, x: Int, y: Int) -> Bool { @left <= x < @right() and @bottom <= y < @top() }
+
+pub spec fn Rect.takes(self, x: Int, y: Int) -> Bool {
+  0 <= x - @left < @width and 0 <= y - @bottom < @height
+}
+
+pub spec fn share_a_square(first: Rect, second: Rect) -> Bool {
+  any x: Int {
+    any y: Int { first.takes(x, y) and second.takes(x, y) }
+  }
+}
+
+pub spec fn Rect.is_within(self, width: Int, height: Int) -> Bool {
+  every x: Int {
+    every y: Int {
+      if @takes(x, y) { 0 <= x < width and 0 <= y < height }
+    }
+  }
+}
+
+pub fn Rect.sticks_out(self, width: Length, height: Length) -> Bool {
+  claim result == not @is_within(width, height)
+
+  // If any of its squares is outside, the top right one is.
+  prove @takes(@right() - 1, @top() - 1)
+
+  @right() > width or @top() > height
+}
+
+pub fn Rect.overlaps(self, other: Rect) -> Bool {
+  claim result == share_a_square(self, other)
+
+  // If they share any square, they share this one.
+  spec x = max(@left, other.left)
+  spec y = max(@bottom, other.bottom)
+  prove if x < min(@right(), other.right()) and y < min(@top(), other.top()) {
+    @takes(x, y) and other.takes(x, y)
+  }
+
+  @left < other.right()
+    and other.left < @right()
+    and @bottom < other.top()
+    and other.bottom < @top()
+}
