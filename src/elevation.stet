@@ -128,6 +128,7 @@ fn caption_for(plan: Plan) -> Text {
   var caption = "Wall {wall.width} by {wall.height} quarter bricks, bond {plan.bond.text()}, diamonds of {plan.lattice.radius + 1} headers a side"
   if wall.borders.plinth > 0 { caption.add(", plinth {wall.borders.plinth}") }
   if wall.borders.top > 0 { caption.add(", top {wall.borders.top}") }
+  if wall.borders.margin > 0 { caption.add(", margin {wall.borders.margin}") }
   caption
 }
 

@@ -239,10 +239,13 @@ test "the caption gives the borders that the wall has" {
   (borders, ending) = each(
     (Borders { plinth: 4 }, "plinth 4"),
     (Borders { top: 1 }, "top 1"),
-    (Borders { plinth: 1, top: 3 }, "plinth 1, top 3"),
+    (Borders { margin: 1 }, "margin 1"),
+    (Borders { plinth: 1, top: 3, margin: 1_000_000_000 }, "plinth 1, top 3, margin 1000000000"),
   )
 
-  labels = page_of(Wall(30, 9, [], borders)).shapes.filter(shape => shape.form == :label)
-  expect labels[1].words
+  drawn = page_of(Wall(30, 9, [], borders))
+  caption = drawn.shapes.filter(shape => shape.form == :label)[1]
+  expect drawn.area.holds(caption.painted())
+  expect caption.words
     == "Wall 30 by 9 quarter bricks, bond LS, diamonds of 4 headers a side, {ending}"
 }

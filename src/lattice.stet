@@ -1,6 +1,6 @@
 // The lattice of dark headers, and the diamonds between its lines.
 import ./rect { Rect }
-import ./wall { Wall, max_length }
+import ./wall { Borders, Depth, Wall, max_length }
 
 // The number of rows from a diamond's center to its tip. At 1, every brick would be dark.
 pub type Radius = Int where 2 <= it <= max_length
@@ -80,28 +80,27 @@ fn distances(position: Int, low: Int, high: Int) -> (Int, Int) {
   (max(max(low - position, position - high), 0), max(position - low, high - position))
 }
 
-// A rectangle takes one of a diamond's headers unless it's wholly inside the outline or outside it.
-fn breaks_outline(rect: Rect, center: Point, radius: Radius) -> Bool {
-  claim result == any x in rect.left - 1..rect.left + rect.width {
-    any y in rect.bottom..rect.bottom + rect.height {
+// A rectangle that's grown by the margin takes one of a diamond's headers, unless it's wholly
+// inside the outline or outside it.
+fn breaks_outline(rect: Rect, margin: Depth, center: Point, radius: Radius) -> Bool {
+  claim result == any x in rect.left - margin - 1..rect.left + rect.width + margin {
+    any y in rect.bottom - margin..rect.bottom + rect.height + margin {
       is_on_outline(center.x, center.y, radius, x, y)
     }
   }
 
-  // A header that starts just left of the rectangle still reaches into it.
-  (near_x, far_x) = distances(center.x, rect.left - 1, rect.right() - 1)
-  (near_y, far_y) = distances(center.y, rect.bottom, rect.top() - 1)
+  // A header that starts just left of the margin still reaches into it.
+  (left, right) = (rect.left - margin - 1, rect.right() + margin)
+  (bottom, top) = (rect.bottom - margin, rect.top() + margin)
+  (near_x, far_x) = distances(center.x, left, right - 1)
+  (near_y, far_y) = distances(center.y, bottom, top - 1)
 
   // This is a header that it takes, if there's any.
   spec across = min(far_x, radius - near_y)
   spec up = radius - across
-  spec hit_x = if rect.left - 1 <= center.x + across < rect.right() {
-    center.x + across
-  } else {
-    center.x - across
-  }
+  spec hit_x = if left <= center.x + across < right { center.x + across } else { center.x - across }
 
-  spec hit_y = if rect.bottom <= center.y + up < rect.top() { center.y + up } else { center.y - up }
+  spec hit_y = if bottom <= center.y + up < top { center.y + up } else { center.y - up }
 
   prove if near_x + near_y <= radius <= far_x + far_y {
     is_on_outline(center.x, center.y, radius, hit_x, hit_y)
@@ -118,7 +117,8 @@ pub fn is_complete(wall: Wall, center: Point, radius: Radius) -> Bool {
   prove is_on_outline(center.x, center.y, radius, center.x - radius, center.y)
   prove is_on_outline(center.x, center.y, radius, center.x + radius, center.y)
 
-  radius <= center.x <= wall.width - 2 - radius
-    and wall.borders.plinth + radius <= center.y <= wall.height - wall.borders.top - 1 - radius
-    and not wall.openings.any(opening => breaks_outline(opening.rect(), center, radius))
+  Borders { plinth, top, margin } = wall.borders
+  margin + radius <= center.x <= wall.width - margin - 2 - radius
+    and plinth + radius <= center.y <= wall.height - top - 1 - radius
+    and not wall.openings.any(opening => breaks_outline(opening.rect(), margin, center, radius))
 }

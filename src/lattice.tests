@@ -41,3 +41,10 @@ test "a window spoils a diamond only if it takes part of a dark header" {
     3,
   )
 }
+
+test "a window inside a diamond spoils it once its margin reaches the outline" {
+  center = Point { x: 10, y: 10 }
+  inside = window(10, 10, 2)
+  expect is_complete(Wall(22, 21, [inside], Borders { margin: 2 }), center, 6)
+  expect not is_complete(Wall(22, 21, [inside], Borders { margin: 3 }), center, 6)
+}

@@ -19,6 +19,7 @@ data Options {
   diamond: Side = 7,          // dark headers along each side of a diamond
   plinth: Depth = 0,          // rows at the bottom with no dark headers
   top: Depth = 0,             // rows at the top with no dark headers
+  margin: Depth = 0,          // units with no dark headers, at each end and around openings
   rows: Bool,                 // list each row's bricks as text, in place of the SVG
   out: cli.File?,             // where to save the SVG or the list, if not to standard output
 }
@@ -80,7 +81,7 @@ fn report_error(exit_code: u8, message: Str) -> u8 {
 fn main() -> u8 {
   options = cli.read<Options>("diamonds") catch e { return cli.report(e) }
   openings = options.doors.map(door => door.opening) + options.windows.map(window => window.opening)
-  borders = Borders { plinth: options.plinth, top: options.top }
+  borders = Borders { plinth: options.plinth, top: options.top, margin: options.margin }
   garden_wall = Wall(options.width, options.height, openings, borders) catch e {
     return report_error(2, match e {
       :too_large => "the wall is too large: its width times its height may be at most {max_area.with_commas()}. Sizes are in quarter bricks and rows"

@@ -176,6 +176,8 @@ test "a bad opening, bond, diamond or border is refused by its option's name" wi
     ("--plinth", "9223372036854775807"),
     ("--top", "-1"),
     ("--top", "1.5"),
+    ("--margin", "-1"),
+    ("--margin", "1000000001"),
   )
 
   with_tool(() => {
@@ -268,6 +270,62 @@ test "a plinth and a top border have to leave a row between them" with scenarios
 test "borders of 0 change nothing" with scenarios {
   with_tool(() => {
     wall = "--width 30 --height 15 --door 2,4,6"
-    expect run_command("{wall} --plinth 0 --top 0") == run_command(wall)
+    expect run_command("{wall} --plinth 0 --top 0 --margin 0") == run_command(wall)
+  })
+}
+
+test "a margin is plain, at the wall's ends and around a window" with scenarios {
+  with_tool(() => {
+    stdout = """
+      8 complete diamonds
+      1: S D S 2D S 2D S 2D S 2D S 2D S D T
+      2: T 2S D L D L D 2S D 2S D 2S D S
+      3: S D S 2D S 2D S 2D S 2D S 2D S D T
+      4: T 2D S D 2S 2L D S 2D S 2D 2S
+      5: L D 2S D L S L D L D L D S T
+      6: T 2D S D T (6) T D S 2D S 2D 2S
+      7: S D S 2D L (6) L 2D S 2D S D T
+      8: T 2S D S T (6) T S D 2S D 2S D S
+      9: S D S 2D L (6) L 2D S 2D S D T
+      10: T 2D S D 2S 2L D S 2D S 2D 2S
+      11: L D 2S D S L 2S D L D L D S T
+      12: T 2D S 2D S 2D S 2D S 2D S 2D 2S
+      13: S D S 2D S 2D S 2D S 2D S 2D S D T
+      14: T 2S D L D L D 2S D 2S D 2S D S
+      15: S D S 2D S 2D S 2D S 2D S 2D S D T
+      total: 21L 99S 19T 0Q 126D\n
+      """
+    expect run_command(
+      "--width 41 --height 15 --bond LLS --diamond 4 --window 14,5,6,4 --margin 2 --rows"
+    ) == CommandResult { stdout }
+  })
+}
+
+test "if no diamond fits between the borders, one is centered between them" with scenarios {
+  with_tool(() => {
+    stdout = """
+      0 complete diamonds
+      1: T 2S L S L S T
+      2: 2S L S L S L S
+      3: T 2S L S L S T
+      4: 2S D S D S D S D 2S
+      5: T S 2D 2S 2D S T
+      6: 3S D S L D L S
+      7: T S 2D 2S 2D S T
+      8: 2S D S D S D S D 2S
+      9: T 2S L S L S T
+      total: 11L 44S 10T 0Q 18D\n
+      """
+    stderr = "diamonds: no shift leaves a diamond complete. One is 10 wide and 9 high\n"
+    expect run_command(
+      "--width 22 --height 9 --bond LS --diamond 5 --plinth 3 --top 1 --margin 2 --rows"
+    ) == CommandResult { stdout, stderr }
+  })
+}
+
+test "a margin may take up the whole wall" with scenarios {
+  with_tool(() => {
+    outcome = run_command("--width 30 --height 15 --door 2,4,6 --margin 1000000000 --rows")
+    expect outcome.exit_code == 0 and outcome.stdout.ends_with(" 0D\n")
   })
 }

@@ -1,5 +1,5 @@
 // Rectangles on the face of a wall.
-import ./wall { Length, Position }
+import ./wall { Depth, Length, Position }
 
 pub data Rect { left: Position, bottom: Position, width: Length, height: Length }
 
@@ -10,6 +10,15 @@ pub fn Rect.covers(self, x: Int, y: Int) -> Bool { @left <= x < @right() and @bo
 
 pub spec fn Rect.takes(self, x: Int, y: Int) -> Bool {
   0 <= x - @left < @width and 0 <= y - @bottom < @height
+}
+
+// Whether it would take the unit square, if it were grown by the margin on all four sides.
+pub spec fn Rect.takes_if_grown(self, margin: Int, x: Int, y: Int) -> Bool {
+  -margin <= x - @left < @width + margin and -margin <= y - @bottom < @height + margin
+}
+
+pub fn Rect.covers_if_grown(self, margin: Depth, x: Int, y: Int) -> Bool {
+  @left - margin <= x < @right() + margin and @bottom - margin <= y < @top() + margin
 }
 
 pub spec fn share_a_square(first: Rect, second: Rect) -> Bool {

@@ -1,9 +1,10 @@
 // Small walls for generated tests. They're crowded, so that narrow piers and openings that touch
 // are common.
+import ./rect { Rect }
 import ./wall { Borders, Opening, Wall }
 
 pub data OpeningSample { left: u8, bottom: u8, width: u8, height: u8, may_be_door: Bool }
-pub data BordersSample { plinth: u8, top: u8 }
+pub data BordersSample { plinth: u8, top: u8, margin: u8 }
 
 pub data WallSample {
   width: u8,
@@ -19,7 +20,7 @@ fn depth(sample: u8, limit: Int) -> Int {
 
 fn BordersSample.borders(self, wall: Wall) -> Borders {
   plinth = depth(@plinth, wall.height)
-  Borders { plinth, top: depth(@top, wall.height - plinth) }
+  Borders { plinth, top: depth(@top, wall.height - plinth), margin: depth(@margin, 32) }
 }
 
 pub fn WallSample.wall(self) -> Wall {
@@ -44,11 +45,21 @@ pub fn WallSample.wall(self) -> Wall {
   Wall(width, height, built.openings, @borders?.borders(built) else Borders {})
 }
 
+// A step may be diagonal.
+fn steps_to(rect: Rect, x: Int, y: Int) -> Int {
+  across = x - x.clamp(rect.left, rect.right() - 1)
+  up = y - y.clamp(rect.bottom, rect.top() - 1)
+  max(across.abs(), up.abs())
+}
+
 // The model: whether a unit square of the wall is in one of its borders.
-pub fn is_in_border(wall: Wall, y: Int) -> Bool {
-  y < wall.borders.plinth or y >= wall.height - wall.borders.top
+fn is_in_border(wall: Wall, x: Int, y: Int) -> Bool {
+  y < wall.borders.plinth
+    or y >= wall.height - wall.borders.top
+    or min(x + 1, wall.width - x) <= wall.borders.margin
+    or wall.openings.any(opening => steps_to(opening.rect(), x, y) <= wall.borders.margin)
 }
 
 pub fn has_room_for_dark(wall: Wall, left: Int, y: Int) -> Bool {
-  [left, left + 1].all(x => wall.is_solid(x, y) and not is_in_border(wall, y))
+  [left, left + 1].all(x => wall.is_solid(x, y) and not is_in_border(wall, x, y))
 }

@@ -49,6 +49,7 @@ pub Opening is Shown {
 pub data Borders {
   plinth: Depth = 0,  // the bottom rows
   top: Depth = 0,     // the top rows
+  margin: Depth = 0,  // at each end of the wall, and around each opening
 }
 
 pub type Wall {
@@ -128,11 +129,23 @@ pub fn Wall.is_solid(self, x: Int, y: Int) -> Bool {
 
 // Whether the unit square at x in row y needs a brick, and is in no border.
 pub spec fn Wall.may_be_dark(self, x: Int, y: Int) -> Bool {
-  @needs_brick(x, y) and y >= @borders.plinth and @height - y > @borders.top
+  @needs_brick(x, y)
+    and y >= @borders.plinth
+    and @height - y > @borders.top
+    and x >= @borders.margin
+    and @width - x > @borders.margin
+    and every opening in @openings { not opening.rect().takes_if_grown(@borders.margin, x, y) }
+}
+
+fn Wall.is_clear_of_borders(self, x: Int, y: Int) -> Bool {
+  claim result == @may_be_dark(x, y)
+
+  margin = @borders.margin
+  margin <= x < @width - margin
+    and @borders.plinth <= y < @height - @borders.top
+    and not @openings.any(opening => opening.rect().covers_if_grown(margin, x, y))
 }
 
 pub fn Wall.has_room_for_dark_header(self, x: Int, y: Int) -> Bool {
-  claim result == (@may_be_dark(x, y) and @may_be_dark(x + 1, y))
-
-  @borders.plinth <= y < @height - @borders.top and @is_solid(x, y) and @is_solid(x + 1, y)
+  @is_clear_of_borders(x, y) and @is_clear_of_borders(x + 1, y)
 }
