@@ -121,4 +121,5 @@ pub fn is_complete(wall: Wall, center: Point, radius: Radius) -> Bool {
   margin + radius <= center.x <= wall.width - margin - 2 - radius
     and plinth + radius <= center.y <= wall.height - top - 1 - radius
     and not wall.openings.any(opening => breaks_outline(opening.rect(), margin, center, radius))
+    and not wall.lintels.any(lintel => breaks_outline(lintel, margin, center, radius))
 }

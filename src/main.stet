@@ -88,6 +88,9 @@ fn main() -> u8 {
       :outside(opening) => "{opening.text()} goes past the edge of the wall"
       :overlap(first, second) => "{first.text()} overlaps {second.text()}"
       :no_row_between_borders => "the plinth and the top border leave no row between them"
+      :lintel_outside(opening) => "the lintel of {opening.text()} goes past the edge of the wall"
+      :lintel_in_opening(opening, other) => "the lintel of {opening.text()} overlaps {other.text()}"
+      :lintels_overlap(opening, other) => "the lintel of {opening.text()} overlaps that of {other.text()}, which starts in another row"
     })
   }
 

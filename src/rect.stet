@@ -1,7 +1,12 @@
 // Rectangles on the face of a wall.
-import ./wall { Depth, Length, Position }
+import ./wall { Depth, Length, max_length }
 
-pub data Rect { left: Position, bottom: Position, width: Length, height: Length }
+// These have room for any lintel, even one that's then refused for leaving the wall.
+pub type Coordinate = Int where -max_length <= it <= 3 * max_length
+pub type Extent = Int where 1 <= it <= 4 * max_length
+
+pub data Rect { left: Coordinate, bottom: Coordinate, width: Extent, height: Extent }
+  where left + width <= 3 * max_length
 
 pub fn Rect.right(self) -> Int { @left + @width }
 pub fn Rect.top(self) -> Int { @bottom + @height }
@@ -38,10 +43,11 @@ pub spec fn Rect.is_within(self, width: Int, height: Int) -> Bool {
 pub fn Rect.sticks_out(self, width: Length, height: Length) -> Bool {
   claim result == not @is_within(width, height)
 
-  // If any of its squares is outside, the top right one is.
+  // If any of its squares is outside, the bottom left one or the top right one is.
+  prove @takes(@left, @bottom)
   prove @takes(@right() - 1, @top() - 1)
 
-  @right() > width or @top() > height
+  @left < 0 or @bottom < 0 or @right() > width or @top() > height
 }
 
 pub fn Rect.overlaps(self, other: Rect) -> Bool {

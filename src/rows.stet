@@ -2,7 +2,7 @@
 //
 // Joints are kept apart by the lap: one row has all of its joints at even positions, and the next
 // at odd ones. Whole bricks have even widths, so a row only needs a cut to get on or off its lap,
-// at an edge.
+// at an edge. To the bricks, a lintel is just one more opening.
 part proofs/rows
 
 import ./bond { Bond, spellings_have_the_same_joints }

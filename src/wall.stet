@@ -1,6 +1,6 @@
-// The wall and its openings. Everything is measured in quarter bricks from the bottom left corner,
-// and a row is one unit high.
-
+// The wall, with its openings, lintels and borders. Everything is measured in quarter bricks from
+// the bottom left corner, and a row is one unit high.
+import ./lintels { LintelSize, are_lintels_of, blames_a_lintel, lintels_fit, place_lintels }
 import ./rect { Rect, share_a_square }
 
 // Far beyond any real wall, and small enough that an area can't overflow.
@@ -49,7 +49,7 @@ pub Opening is Shown {
 pub data Borders {
   plinth: Depth = 0,  // the bottom rows
   top: Depth = 0,     // the top rows
-  margin: Depth = 0,  // at each end of the wall, and around each opening
+  margin: Depth = 0,  // at each end of the wall, and around each opening and lintel
 }
 
 pub type Wall {
@@ -57,16 +57,27 @@ pub type Wall {
   pub readonly height: Length,
   pub readonly openings: List<Opening>,
   pub readonly borders: Borders,
+  pub readonly lintel_size: LintelSize?,
+  pub readonly lintels: List<Rect>,
 }
   claim @width * @height <= 500_000
   claim openings_fit(@openings, @width, @height)
   claim @borders.plinth + @borders.top < @height
+  claim if @lintel_size is some(size) {
+    lintels_fit(@openings, @width, @height, size)
+      and are_lintels_of(@lintels, @openings, @height, size)
+  } else {
+    @lintels.size == 0
+  }
 
 pub type WallError =
   | too_large
   | outside(Opening)
   | overlap(Opening, Opening)
   | no_row_between_borders
+  | lintel_outside(Opening)
+  | lintel_in_opening(Opening, Opening)  // The first one's lintel overlaps the second.
+  | lintels_overlap(Opening, Opening)
 
 // Openings may touch each other and the wall's edges, but may not cross them.
 pub fn Wall.new(
@@ -74,17 +85,20 @@ pub fn Wall.new(
   height: Length,
   take openings: List<Opening>,
   borders: Borders = Borders {},
+  lintel_size: LintelSize? = none,
 ) -> Wall {
   claim never panics
   claim succeeds
     == (width * height <= 500_000
       and openings_fit(old openings, width, height)
-      and borders.plinth + borders.top < height)
+      and borders.plinth + borders.top < height
+      and if lintel_size is some(size) { lintels_fit(old openings, width, height, size) })
   claim if succeeds {
     result.width == width
       and result.height == height
       and result.openings == old openings
       and result.borders == borders
+      and result.lintel_size == lintel_size
   }
 
   claim (fails WallError.too_large) == (width * height > 500_000)
@@ -99,6 +113,11 @@ pub fn Wall.new(
       and any at, opening in old openings { opening == second and (old openings)[..at].has(first) }
   }
 
+  claim if fails WallError(error)
+      and error is :lintel_outside(_) | :lintel_in_opening(_, _) | :lintels_overlap(_, _) {
+    lintel_size is some(size) and blames_a_lintel(error, old openings, width, height, size)
+  }
+
   if width * height > max_area { fail WallError.too_large }
 
   for at, opening in openings {
@@ -111,20 +130,30 @@ pub fn Wall.new(
 
   if borders.plinth + borders.top >= height { fail WallError.no_row_between_borders }
 
-  Wall { width, height, openings, borders }
+  placed: List<Rect> = if lintel_size is some(size) {
+    place_lintels(openings, width, height, size)
+  } else {
+    []
+  }
+
+  Wall { width, height, openings, borders, lintel_size, lintels: placed }
 }
 
-// Whether the unit square at x in row y is in the wall, and in none of its openings.
+// Whether the unit square at x in row y is in the wall, and in none of its openings or lintels.
 pub spec fn Wall.needs_brick(self, x: Int, y: Int) -> Bool {
   0 <= x < @width
     and 0 <= y < @height
     and every opening in @openings { not opening.rect().takes(x, y) }
+    and every lintel in @lintels { not lintel.takes(x, y) }
 }
 
 pub fn Wall.is_solid(self, x: Int, y: Int) -> Bool {
   claim result == @needs_brick(x, y)
 
-  0 <= x < @width and 0 <= y < @height and not @openings.any(opening => opening.rect().covers(x, y))
+  0 <= x < @width
+    and 0 <= y < @height
+    and not @openings.any(opening => opening.rect().covers(x, y))
+    and not @lintels.any(lintel => lintel.covers(x, y))
 }
 
 // Whether the unit square at x in row y needs a brick, and is in no border.
@@ -135,6 +164,7 @@ pub spec fn Wall.may_be_dark(self, x: Int, y: Int) -> Bool {
     and x >= @borders.margin
     and @width - x > @borders.margin
     and every opening in @openings { not opening.rect().takes_if_grown(@borders.margin, x, y) }
+    and every lintel in @lintels { not lintel.takes_if_grown(@borders.margin, x, y) }
 }
 
 fn Wall.is_clear_of_borders(self, x: Int, y: Int) -> Bool {
@@ -144,6 +174,7 @@ fn Wall.is_clear_of_borders(self, x: Int, y: Int) -> Bool {
   margin <= x < @width - margin
     and @borders.plinth <= y < @height - @borders.top
     and not @openings.any(opening => opening.rect().covers_if_grown(margin, x, y))
+    and not @lintels.any(lintel => lintel.covers_if_grown(margin, x, y))
 }
 
 pub fn Wall.has_room_for_dark_header(self, x: Int, y: Int) -> Bool {
