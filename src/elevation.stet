@@ -1,4 +1,4 @@
-// Draws a plan as an SVG elevation, with a table of its bricks.
+// Draws a plan as an SVG elevation, with a table of its bricks and lintels.
 import markup
 import ./plan { Plan }
 import ./rows { Brick, Kind }
@@ -14,6 +14,7 @@ const table_width = 360
 const letter_width = 10  // enough for a caption's average letter, even in a wide font
 
 const mortar = "#e6dcc8"
+const stone = "#bdb8ab"
 const ink = "#33291f"
 
 // Bricks vary a little, as they do from a kiln. Cut ones are paler, so that they're easy to find.
@@ -33,20 +34,26 @@ fn shade(brick: Brick, y: Int) -> Str {
 fn page_x(x: Int) -> Int { margin + x * unit }
 fn page_y(wall: Wall, y: Int) -> Int { wall_top + (wall.height - y) * unit }
 
-// The bricks keep the wall's own units, so that their places can be read from the file.
-fn draw_bricks(plan: Plan) -> Html {
-  var bricks: Html = ""
+// Bricks and lintels keep the wall's own units, so that their places can be read from the file.
+fn draw_masonry(plan: Plan) -> Html {
+  var pieces: Html = ""
   for y, row in plan.rows {
     for brick in row {
-      bricks.add(
+      pieces.add(
         "<rect class='{brick.kind.name}' x='{brick.left}' y='{y}' width='{brick.kind.width}' height='1' fill='{shade(brick, y)}'/>\n"
       )
     }
   }
 
+  for lintel in plan.wall.lintels {
+    pieces.add(
+      "<rect class='lintel' x='{lintel.left}' y='{lintel.bottom}' width='{lintel.width}' height='{lintel.height}' fill='{stone}'/>\n"
+    )
+  }
+
   """
     <g transform='translate({page_x(0)} {page_y(plan.wall, 0)}) scale({unit} -{unit})' stroke='{mortar}' stroke-width='0.13'>
-    {bricks}</g>
+    {pieces}</g>
     """
 }
 
@@ -99,6 +106,10 @@ fn draw_rulers(wall: Wall) -> Html {
     """
 }
 
+fn draw_swatch(y: Int, width: Int, fill: Str) -> Html {
+  "<rect x='{margin}' y='{y - 11}' width='{width * unit}' height='{unit}' fill='{fill}'/>"
+}
+
 fn draw_table_line(y: Int, color: Str, cut: Str, count: Int) -> Html {
   """
     <text x='{margin + 64}' y='{y}'>{color}</text><text x='{margin + 120}' y='{y}'>{cut}</text><text x='{margin + table_width}' y='{y}' text-anchor='end'>{count.with_commas()}</text>\n
@@ -109,9 +120,7 @@ fn draw_table(plan: Plan, top: Int) -> Html {
   var lines: Html = "", y = top, total = 0
   for kind in Kind.all {
     count = plan.count(kind)
-    lines.add(
-      "<rect x='{margin}' y='{y - 11}' width='{kind.width * unit}' height='{unit}' fill='{shades(kind)[0]}'/>"
-    )
+    lines.add(draw_swatch(y, kind.width, shades(kind)[0]))
     lines.add(draw_table_line(y, kind.color, kind.cut, count))
     total += count
     y += line_height
@@ -121,6 +130,27 @@ fn draw_table(plan: Plan, top: Int) -> Html {
     {lines}<path d='M{margin} {y - 15}h{table_width}' stroke='{ink}'/>
     <g font-weight='bold'>{draw_table_line(y + 3, "all", "pieces", total)}</g>
     """
+}
+
+// Returns how many lintels there are of each width and height, narrowest first.
+fn count_lintels(wall: Wall) -> Map<(Int, Int), Int> {
+  var counts = Map<(Int, Int), Int>()
+  for lintel in wall.lintels.sorted_by(lintel => lintel.width) {
+    counts.increment((lintel.width, lintel.height))
+  }
+
+  counts
+}
+
+fn draw_lintel_table(counts: Map<(Int, Int), Int>, top: Int) -> Html {
+  var lines: Html = "", y = top
+  for (width, height), count in counts {
+    lines.add(draw_swatch(y, Kind.stretcher.width, stone))
+    lines.add(draw_table_line(y, "stone", "lintel {width} by {height}", count))
+    y += line_height
+  }
+
+  lines
 }
 
 fn caption_for(plan: Plan) -> Text {
@@ -137,7 +167,9 @@ pub fn draw(plan: Plan) -> Text {
   caption = caption_for(plan)
   table_top = page_y(wall, 0) + ruler_height
   width = 2 * margin + max(wall.width * unit, max(caption.size * letter_width, table_width))
-  height = table_top + Kind.all.size * line_height + 36
+  lintel_counts = count_lintels(wall)
+  lintel_table_top = table_top + Kind.all.size * line_height + 36
+  height = lintel_table_top + lintel_counts.size * line_height
   openings = wall.openings.map(opening => draw_opening(wall, opening))
 
   page: Html = """
@@ -146,9 +178,9 @@ pub fn draw(plan: Plan) -> Text {
     <rect width='{width}' height='{height}' fill='#faf6ec'/>
     <text x='{margin}' y='42' font-size='22'>{plan.heading()}</text>
     <text x='{margin}' y='66'>{caption}</text>
-    {draw_bricks(plan)}
+    {draw_masonry(plan)}
     {openings}{draw_rulers(wall)}
-    {draw_table(plan, table_top)}
+    {draw_table(plan, table_top)}{draw_lintel_table(lintel_counts, lintel_table_top)}
     </svg>\n
     """
 

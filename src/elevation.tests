@@ -1,5 +1,6 @@
 import ./bond
 import ./lattice { Radius }
+import ./lintels { LintelSize }
 import ./page { Area, Page, Shape, read_page }
 import ./samples { WallSample }
 import ./wall { Borders }
@@ -23,7 +24,7 @@ test "the picture has each brick of the plan, and counts what it shows" (sample:
 
   var drawn = List.filled(laid.wall.height, List<Brick>()), counts = List.filled(Kind.all.size, 0)
   for line in svg.lines() {
-    if not line.starts_with("<rect class=") { continue }
+    if not line.starts_with("<rect class=") or attribute(line, "class") == "lintel" { continue }
     kind = Kind.from_name(attribute(line, "class")) else panic("not a kind")
     left = attribute(line, "x").to_int() else panic("not a number")
     y = attribute(line, "y").to_int() else panic("not a number")
@@ -57,7 +58,8 @@ fn area_of(wall: Wall, left: Int, bottom: Int, width: Int, height: Int) -> Area 
 
 fn face_of(wall: Wall) -> Area { area_of(wall, 0, 0, wall.width, wall.height) }
 
-fn Shape.is_brick(self) -> Bool { @attribute("class") != "" }
+fn Shape.is_lintel(self) -> Bool { @attribute("class") == "lintel" }
+fn Shape.is_brick(self) -> Bool { @attribute("class") != "" and not @is_lintel() }
 
 test "each brick is at its place on the page, with the wall upright" (sample: WallSample) {
   laid = Plan(sample.wall(), bond.flemish, 3)
@@ -73,6 +75,22 @@ test "each brick is at its place on the page, with the wall upright" (sample: Wa
 
   // The mortar shows every joint, and hides little of a brick.
   for shape in bricks { expect 1.0 <= shape.stroke_width <= F64(unit) / 4.0 }
+}
+
+test "each lintel is one stone at its place on the page, and is counted" (sample: WallSample) {
+  wall = sample.wall()
+  svg = draw(Plan(wall, bond.flemish, 3))
+  stones = read_page(svg).shapes.filter(shape => shape.is_lintel())
+  expect stones.map(shape => shape.area) == wall.lintels.map(
+    lintel => area_of(wall, lintel.left, lintel.bottom, lintel.width, lintel.height)
+  )
+  expect stones.all(shape => shape.color() == "gray")
+
+  texts = svg.lines().map(line => words(line))
+  for lintel in wall.lintels {
+    count = wall.lintels.count(other => other.width == lintel.width)
+    expect texts.has("stone lintel {lintel.width} by {lintel.height} {count}")
+  }
 }
 
 test "each opening fills its hole, and paints nothing outside it" (sample: WallSample) {
@@ -93,7 +111,9 @@ test "nothing else is drawn over the wall, and nothing is off the page" (sample:
   expect drawn.shapes[0].area == drawn.area  // This is the paper, and it's painted first.
   for shape in drawn.shapes[1..] {
     expect drawn.area.holds(shape.painted())
-    if shape.is_brick() or wall.openings.any(opening => opening.text() == shape.group_title) {
+    if shape.is_brick()
+        or shape.is_lintel()
+        or wall.openings.any(opening => opening.text() == shape.group_title) {
       continue
     }
 
@@ -202,7 +222,8 @@ test "each line of the table counts the bricks that look like its sample" (sampl
   bricks = shapes.filter(shape => shape.is_brick())
   legend = shapes.filter(shape => shape.area.top >= face_of(wall).bottom + 32.0)
   swatches = legend.filter(shape => shape.form == :rect)
-  expect swatches.size == TableLine.all.size
+  lintel_widths = Set.of(wall.lintels.map(lintel => lintel.width))
+  expect swatches.size == TableLine.all.size + lintel_widths.size
 
   var total = 0
   for at, line in TableLine.all {
@@ -248,4 +269,20 @@ test "the caption gives the borders that the wall has" {
   expect drawn.area.holds(caption.painted())
   expect caption.words
     == "Wall 30 by 9 quarter bricks, bond LS, diamonds of 4 headers a side, {ending}"
+}
+
+test "lintels are counted below the bricks' total, narrowest first" {
+  doors = [(1, 8), (12, 2), (17, 3), (22, 3), (28, 8)].map(((left, width)) => Opening {
+    kind: :door,
+    left,
+    bottom: 0,
+    width,
+    height: 2,
+  })
+
+  wall = Wall(40, 5, doors, lintel_size: LintelSize { bearing: 1, rows: 3 })
+  texts = draw(Plan(wall, bond.flemish, 3)).lines().map(line => words(line))
+  [total, narrow, wide] = texts.filter(text => text != "").last_items(3) else panic("no table")
+  expect total.starts_with("all pieces ")
+  expect narrow == "stone lintel 4 by 3 1" and wide == "stone lintel 10 by 3 3"
 }

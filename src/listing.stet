@@ -29,8 +29,16 @@ fn Run.entry(self) -> Entry {
 }
 
 fn row_line(plan: Plan, y: Int) -> Text {
-  entries = runs_in(plan.rows[y]).map(run => run.entry())
+  var entries = runs_in(plan.rows[y]).map(run => run.entry())
+  for lintel in plan.wall.lintels {
+    if lintel.bottom <= y < lintel.top() {
+      entries.push(Entry { left: lintel.left, right: lintel.right(), word: "[{lintel.width}]" })
+    }
+  }
 
+  entries.sort_by_int(entry => entry.left)
+
+  // Whatever lies between them is one gap, however many openings it's made of.
   var line = "{y + 1}:", x = 0
   for entry in entries {
     if x < entry.left { line.add(" ({entry.left - x})") }

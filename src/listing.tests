@@ -1,5 +1,6 @@
 import ./bond
 import ./elevation
+import ./lintels { LintelSize }
 import ./page { read_page }
 import ./samples { WallSample }
 import ./wall { Opening, Wall }
@@ -28,6 +29,13 @@ fn pieces_in(line: Str, y: Int, wall_width: Int) -> List<Piece> {
   for at in 1..words.size {
     word = words[at]
     (start, last) = (word[..word.size - 1], word[word.size - 1..])
+    if last == "]" {
+      width = number(start.trim_prefix("["))
+      pieces.push((y, x, width, "lintel"))
+      x += width
+      continue
+    }
+
     expect not words[at - 1].ends_with(last)
     if last == ")" {
       x += number(start.trim_prefix("("))
@@ -52,7 +60,8 @@ test "the list and the picture show the same wall" (sample: WallSample) {
   var drawn = List<Piece>()
   for shape in shapes.filter(shape => shape.attribute("class") != "") {
     (x, width) = (number(shape.attribute("x")), number(shape.attribute("width")))
-    drawn.push((number(shape.attribute("y")), x, width, shape.attribute("class")))
+    (bottom, height) = (number(shape.attribute("y")), number(shape.attribute("height")))
+    for y in bottom..bottom + height { drawn.push((y, x, width, shape.attribute("class"))) }
   }
 
   list = write(laid)
@@ -80,4 +89,11 @@ test "a large count has no comma" {
   stretchers = bond.Bond.read("L") else panic("not a bond")
   expect write(Plan(Wall(4_000, 1, []), stretchers, 9_999))
     == "0 complete diamonds\n1: 1000L\ntotal: 1000L 0S 0T 0Q 0D\n"
+}
+
+test "like lintels side by side are each written out" {
+  low = Opening { kind: :door, left: 1, bottom: 0, width: 2, height: 1 }
+  high = Opening { ..low, left: 5, height: 2 }
+  built = Wall(8, 4, [high, low], lintel_size: LintelSize { bearing: 1, rows: 2 })
+  expect write(Plan(built, bond.flemish, 9)).lines()[2..4].join("/") == "2: [4] Q (2) Q/3: [4] [4]"
 }

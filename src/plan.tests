@@ -1,4 +1,6 @@
+import ./rect { Rect }
 import ./samples { WallSample, has_room_for_dark }
+import ./wall { Opening }
 
 type SmallRadius = Int where 2 <= it <= 6
 
@@ -76,6 +78,22 @@ test "no dark header enters a border, and the lattice misses no other that has r
         == (laid.lattice.has_header(x, y) and has_room_for_dark(laid.wall, x, y))
     }
   }
+}
+
+test "bricks meet a lintel exactly as they would a window in its place" (
+  sample: WallSample,
+  pattern: SampleBond,
+  radius: SmallRadius,
+) {
+  laid = plan_for(sample, pattern, radius)
+  built = laid.wall
+  windows = built.lintels.map(lintel => {
+    Rect { left, bottom, width, height } = lintel
+    Opening { kind: :window, left, bottom, width, height }
+  })
+
+  glazed = Wall(built.width, built.height, built.openings + windows, built.borders)
+  expect Plan(glazed, laid.bond, radius).rows == laid.rows
 }
 
 test "the diamonds that are reported can be found in the bricks" (

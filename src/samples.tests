@@ -1,16 +1,19 @@
 // Small walls for generated tests. They're crowded, so that narrow piers and openings that touch
 // are common.
+import ./lintels { LintelSize }
 import ./rect { Rect }
 import ./wall { Borders, Opening, Wall }
 
 pub data OpeningSample { left: u8, bottom: u8, width: u8, height: u8, may_be_door: Bool }
 pub data BordersSample { plinth: u8, top: u8, margin: u8 }
+pub data LintelSample { bearing: u8, rows: u8 }
 
 pub data WallSample {
   width: u8,
   height: u8,
   openings: [OpeningSample?; 4],
   borders: BordersSample?,
+  lintels: LintelSample?,
 }
 
 // Returns any depth below the limit, but mostly a shallow one, which leaves room for diamonds.
@@ -26,6 +29,11 @@ fn BordersSample.borders(self, wall: Wall) -> Borders {
 pub fn WallSample.wall(self) -> Wall {
   width = 36 - Int(@width) % 36
   height = 18 - Int(@height) % 18
+  lintel_size =
+    @lintels.map(size => LintelSize { bearing: 1 + size.bearing % 3, rows: 1 + size.rows % 3 })
+
+  // A large opening seldom leaves room for its lintel.
+  largest = if lintel_size is none { max(width, height) } else { 6 }
   var built = Wall(width, height, [])
   for slot in @openings {
     sample = slot else continue
@@ -35,14 +43,24 @@ pub fn WallSample.wall(self) -> Wall {
       kind: if bottom == 0 and sample.may_be_door { :door } else { :window },
       left,
       bottom,
-      width: 1 + Int(sample.width) % (width - left),
-      height: 1 + Int(sample.height) % (height - bottom),
+      width: 1 + Int(sample.width) % min(width - left, largest),
+      height: 1 + Int(sample.height) % min(height - bottom, largest),
     }
 
-    built = Wall(width, height, built.openings + [opening]) catch :overlap(_, _) { continue }
+    built = Wall(
+      width,
+      height,
+      built.openings + [opening],
+      lintel_size: lintel_size,
+    ) catch :overlap(_, _)
+        | :lintel_outside(_)
+        | :lintel_in_opening(_, _)
+        | :lintels_overlap(_, _) {
+      continue
+    }
   }
 
-  Wall(width, height, built.openings, @borders?.borders(built) else Borders {})
+  Wall(width, height, built.openings, @borders?.borders(built) else Borders {}, lintel_size)
 }
 
 // A step may be diagonal.
@@ -58,6 +76,7 @@ fn is_in_border(wall: Wall, x: Int, y: Int) -> Bool {
     or y >= wall.height - wall.borders.top
     or min(x + 1, wall.width - x) <= wall.borders.margin
     or wall.openings.any(opening => steps_to(opening.rect(), x, y) <= wall.borders.margin)
+    or wall.lintels.any(lintel => steps_to(lintel, x, y) <= wall.borders.margin)
 }
 
 pub fn has_room_for_dark(wall: Wall, left: Int, y: Int) -> Bool {
