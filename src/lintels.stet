@@ -7,6 +7,22 @@ pub data LintelSize {
   rows: Length,
 }
 
+pub LintelSize is Shown {
+  fn text(self) -> Text { "{@bearing},{@rows}" }
+}
+
+pub LintelSize is FromText {
+  misfit = "has to be BEARING,ROWS in whole units, each from 1 to 1,000,000,000"
+
+  fn read(text: Str) -> LintelSize? {
+    [bearing, rows] = text.split(',').list() else return none
+    LintelSize {
+      bearing: try Length.of(try bearing.to_int()),
+      rows: try Length.of(try rows.to_int()),
+    }
+  }
+}
+
 pub spec fn is_open(openings: [Opening], x: Int, y: Int) -> Bool {
   any opening in openings { opening.rect().takes(x, y) }
 }

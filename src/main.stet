@@ -4,6 +4,7 @@ import io
 import system
 import ./bond { Bond }
 import ./elevation
+import ./lintels { LintelSize }
 import ./listing
 import ./plan { Plan }
 import ./wall { Borders, Depth, Length, Opening, OpeningKind, Position, Wall, max_area, max_length }
@@ -19,7 +20,8 @@ data Options {
   diamond: Side = 7,          // dark headers along each side of a diamond
   plinth: Depth = 0,          // rows at the bottom with no dark headers
   top: Depth = 0,             // rows at the top with no dark headers
-  margin: Depth = 0,          // units with no dark headers, at each end and around openings
+  margin: Depth = 0,          // units with no dark headers by each end, opening and lintel
+  lintel: LintelSize?,        // a lintel on each opening: BEARING past each side, and ROWS high
   rows: Bool,                 // list each row's bricks as text, in place of the SVG
   out: cli.File?,             // where to save the SVG or the list, if not to standard output
 }
@@ -28,6 +30,7 @@ Options is cli.Cli {
   doors as "--door LEFT,WIDTH,HEIGHT",
   windows as "--window LEFT,BOTTOM,WIDTH,HEIGHT",
   bond as "--bond FACES",
+  lintel as "--lintel BEARING,ROWS",
   out as "-o --out FILE"
 }
 
@@ -82,7 +85,7 @@ fn main() -> u8 {
   options = cli.read<Options>("diamonds") catch e { return cli.report(e) }
   openings = options.doors.map(door => door.opening) + options.windows.map(window => window.opening)
   borders = Borders { plinth: options.plinth, top: options.top, margin: options.margin }
-  garden_wall = Wall(options.width, options.height, openings, borders) catch e {
+  garden_wall = Wall(options.width, options.height, openings, borders, options.lintel) catch e {
     return report_error(2, match e {
       :too_large => "the wall is too large: its width times its height may be at most {max_area.with_commas()}. Sizes are in quarter bricks and rows"
       :outside(opening) => "{opening.text()} goes past the edge of the wall"

@@ -162,7 +162,8 @@ test "a bad value is refused by its option's name" with scenarios {
   })
 }
 
-test "a bad opening, bond, diamond or border is refused by its option's name" with scenarios {
+test "a bad opening, bond, diamond, border or lintel is refused by its option's name"
+    with scenarios {
   (option, value) = each(
     ("--door", "1,2"),
     ("--door", "1,0,2"),
@@ -178,6 +179,11 @@ test "a bad opening, bond, diamond or border is refused by its option's name" wi
     ("--top", "1.5"),
     ("--margin", "-1"),
     ("--margin", "1000000001"),
+    ("--lintel", "2"),
+    ("--lintel", "0,1"),
+    ("--lintel", "1,0"),
+    ("--lintel", "1,1,1"),
+    ("--lintel", "1000000001,1"),
   )
 
   with_tool(() => {
@@ -327,5 +333,118 @@ test "a margin may take up the whole wall" with scenarios {
   with_tool(() => {
     outcome = run_command("--width 30 --height 15 --door 2,4,6 --margin 1000000000 --rows")
     expect outcome.exit_code == 0 and outcome.stdout.ends_with(" 0D\n")
+  })
+}
+
+test "lintels are joined, and left off a door that's under a fanlight or reaches the top"
+    with scenarios {
+  with_tool(() => {
+    stdout = """
+      7 complete diamonds
+      1: L (6) D L D L D L D L D T (6) S
+      2: L (6) Q D S 2D S 2D S 2D S 2D S (6) D
+      3: 2D (6) S 2D S 2D S 2D S 2D S D Q (6) S
+      4: Q D Q (6) L (5) D L D L D L D (6) S
+      5: 2D (6) S D (5) Q D S 2D S 2D S D Q (6) S
+      6: L (6) Q D Q (5) S 2D S 2D S 2D S (6) D
+      7: L (6) D S (5) T D L D L D T (6) S
+      8: S [19] 2D S 2D S 2D S (6) D
+      9: D [19] T 2D S 2D S D Q (6) S
+      10: Q D L D L D L D L D L D L D (6) S
+      11: 2D S 2D S 2D S 2D S 2D S 2D S D Q (6) S
+      12: T 2D S 2D S 2D S 2D S 2D S 2D S (6) D
+      13: L D L D L D L D L D L D T (6) S
+      total: 26L 46S 6T 11Q 104D\n
+      """
+    expect run_command(
+      "--width 47 --height 13 --bond LS --diamond 4 --door 4,6,5 --window 4,5,6,2 --window 14,3,5,4 --door 39,6,13 --lintel 2,2 --rows"
+    ) == CommandResult { stdout }
+  })
+}
+
+test "with borders and lintels, the README's first wall has 6 diamonds and no closer"
+    with scenarios {
+  with_tool(() => {
+    stdout = """
+      6 complete diamonds
+      1: L S L S L S L S L S L S L S L S L (18) S L S L S L S L S L S L S L S L 2S
+      2: T L S L S L S L S L S L S L S L T (18) T S L S L S L S L S L S L S L 2S T
+      3: L S L S L S L S L S L S L S L S L (18) S L S L S L S L S L S L S L S L 2S
+      4: T L S L S L S L S L S L S L S L T (18) T S L S L S L S L S L S L S L 2S T
+      5: L S L S D 2S L S D 2S L S D 2S L S D S (18) S D 2S L S D 2S L S D 2S L S D 2S L 2S
+      6: T L 2S 2D L 2S 2D L 2S 2D L 2S D T (18) T D L 2S 2D L 2S 2D L 2S 2D L 2S T
+      7: S D S L D S D S L D S D S L D S D S L D L (18) 2S D S L D S D S L D S D S L D S D S L D S
+      8: T D 2S D 2S D 2S D 2S D 2S D 2S D 2S D S T (18) T S D 2S D 2S D 2S D 2S D 2S D 2S D 2S D T
+      9: L D S D S L D S D S L D S D S L D S D S L (18) S L D S D S L D S D S L D S D S L D S D 2S
+      10: T S 2D L 2S 2D L 2S 2D L 2S 2D L T (18) T 2S 2D L 2S 2D L 2S 2D L 2S 2D S T
+      11: L S D 2S L S D 2S L S D 2S L S D 2S L (18) S L S D 2S L S D 2S L S D 2S L S D 3S
+      12: T S 2D L 2S 2D L 2S 2D L 2S 2D L T (18) T 2S 2D L 2S 2D L 2S 2D L 2S 2D S T
+      13: L D S D S L D S D S L D S D S L D S D S L (18) S L D S D S L D S D S L D S D S L D S D 2S
+      14: T D 2S D 2S D 2S D 2S D 2S D 2S D 2S D S T (18) T S D 2S D 2S D 2S D 2S D 2S D 2S D 2S D T
+      15: S D S L D L S L S L S L D S D S L D L (18) 2S D S L D S D S L S L S L 2S D S L D S
+      16: T L S L S L S L S L 2S 2D L 2S D T (18) T D L 2S 2D L S L S L S L S L 2S T
+      17: L S L 2S (18) 2S D 2S L S D S (18) S D 2S L S D 2S (18) L S L 2S
+      18: T L 2S T (18) T 2D L 2S D T (18) T D L 2S 2D T (18) T L 2S T
+      19: S D S L D S (18) S D S D S L D L (18) 2S D S L D S D S (18) S D S L D S
+      20: T D 2S D T (18) T 2S D 2S D S T (18) T S D 2S D 2S T (18) T D 2S D T
+      21: L D S D 2S (18) 2S L D S D S L (18) S L D S D S L S (18) L D S D 2S
+      22: T S 2D S T (18) T 3S 2D L T (18) T 2S 2D L S T (18) T S 2D S T
+      23: L S D 3S (18) 2S L S D 2S L (18) S L S D 2S L S (18) L S D 3S
+      24: T S 2D S T (18) T 3S 2D L T (18) T 2S 2D L S T (18) T S 2D S T
+      25: L D S D 2S (18) 2S L D S D S L (18) S L D S D S L S (18) L D S D 2S
+      26: T D 2S D T (18) T 2S D 2S D S T (18) T S D 2S D 2S T (18) T D 2S D T
+      27: S D S L D S (18) S D S D S L D L (18) 2S D S L D S D S (18) S D S L D S
+      28: T L 2S T (18) T 2D L 2S D T (18) T D L 2S 2D T (18) T L 2S T
+      29: L S L 2S (18) 2S D 2S L S D S (18) S D 2S L S D 2S (18) L S L 2S
+      30: T L 2S T (18) T S D L 2S D T (18) T D L 2S D S T (18) T L 2S T
+      31: S D S 2L (18) L S D S L D L (18) 2S D S L D S L (18) L S L D S
+      32: T D 2S T [22] T S D 2S D S T (18) T S D 2S D S T [22] T 2S D T
+      33: L D S D S [22] S L D S D 2S [22] L D S D S L [22] S D S D 2S
+      34: T S 2D L S L S L S L S L 2S 2D S T [22] T S 2D L S L S L S L S L 2S 2D S T
+      35: L S D 2S L S L S L S L S L S D 2S L S L S L S 2L 2S D 2S L S L S L S L S L S D 3S
+      36: T S 2D L 2S 2D L 2S 2D L 2S 2D L S L S L S L S L 2S 2D L 2S 2D L 2S 2D L 2S 2D S T
+      37: L D S D S L D S D S L D S D S L D S D S L D S D S L D S D S L D S D S L D S D S L D S D S L D S D 2S
+      38: T D 2S D 2S D 2S D 2S D 2S D 2S D 2S D 2S D 2S D 2S D 2S D 2S D 2S D 2S D 2S D 2S D 2S D 2S D 2S D T
+      39: S D S L D S D S L D S D S L D S D S L D S D S L D S D S L D S D S L D S D S L D S D S L D S D S L D S
+      40: T L 2S 2D L 2S 2D L 2S 2D L 2S 2D L 2S 2D L 2S 2D L 2S 2D L 2S 2D L 2S 2D L 2S T
+      41: L S L S D 2S L S D 2S L S D 2S L S D 2S L S D 2S L S D 2S L S D 2S L S D 2S L S D 2S L 2S
+      42: T L S L S L S L S L S L S L S L S L S L S L S L S L S L S L S L S L S L S L 2S T
+      43: L S L S L S L S L S L S L S L S L S L S L S L S L S L S L S L S L S L S L S L 2S
+      total: 341L 766S 108T 0Q 389D\n
+      """
+    expect run_command(
+      "--width 122 --height 43 --bond LS --diamond 7 --door 52,18,32 --window 14,16,18,15 --window 90,16,18,15 --plinth 4 --top 2 --margin 2 --lintel 2,2 --rows"
+    ) == CommandResult { stdout }
+  })
+}
+
+test "a lintel that doesn't fit is refused by its opening, and no file is changed" with scenarios {
+  (arguments, message) = each(
+    ("--window 14,3,6,5 --lintel 3,1", "overlaps window 14,3,6,5"),
+    (
+      "--window 16,3,6,4 --lintel 3,2",
+      "overlaps that of window 16,3,6,4, which starts in another row",
+    ),
+    ("--lintel 5,1", "goes past the edge of the wall"),
+    ("--lintel 1,7", "goes past the edge of the wall"),
+    ("--lintel 1000000000,1000000000", "goes past the edge of the wall"),
+  )
+
+  with_tool(() => {
+    write_file("old.txt", "an earlier wall")
+    for out in ["", "--rows", "--rows -o old.txt"] {
+      expect refusal("--width 40 --height 12 --bond LS --diamond 7 --door 4,8,6 {arguments} {out}")
+        == "diamonds: the lintel of door 4,8,6 {message}"
+      expect read_file("old.txt") == "an earlier wall"
+    }
+  })
+}
+
+test "the help gives the options for borders, lintels and the list" with scenarios {
+  with_tool(() => {
+    help = run_command("--help").stdout
+    for option in ["--plinth N", "--top N", "--margin N", "--lintel BEARING,ROWS", "--rows"] {
+      expect help.contains(option)
+    }
   })
 }
