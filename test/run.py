@@ -1,33 +1,83 @@
 #!/usr/bin/env python3
-"""Runs the built program, and checks the rules on nothing but the SVG that it writes."""
+"""Runs the built program, and checks the rules on nothing but the SVG and the list that it writes."""
 import os
+import re
 import subprocess
 from collections import Counter
 from pathlib import Path
 from xml.etree import ElementTree
 
 SVG = "{http://www.w3.org/2000/svg}"
+WORD = re.compile(r"\((\d+)\)|\[(\d+)\]|(\d*)([LSTQD])")
+KINDS = {
+    "L": ("stretcher", 4),
+    "S": ("header", 2),
+    "T": ("three_quarter", 3),
+    "Q": ("closer", 1),
+    "D": ("dark_header", 2),
+}
 
 
-def check(width, height, openings, bond, side):
+def squares(rects, grown=0):
+    return [
+        (x + i, y + j)
+        for x, y, w, h in rects
+        for i in range(-grown, w + grown)
+        for j in range(-grown, h + grown)
+    ]
+
+
+def read_rows(lines, width):
+    """Lays the listed rows, and returns each piece as (kind, left, row, width)."""
+    pieces = []
+    for y, line in enumerate(lines):
+        label, *words = line.split(" ")
+        x = 0
+        for word in words:
+            gap, lintel, count, letter = WORD.fullmatch(word).groups()
+            kind, w = KINDS[letter] if letter else ("lintel", int(gap or lintel))
+            for _ in range(int(count or 1)):
+                if not gap:
+                    pieces.append((kind, x, y, w))
+                x += w
+        assert (label, x) == (f"{y + 1}:", width), line
+    return pieces
+
+
+def check(width, height, openings, bond, side, plinth=0, top=0, margin=0, lintel=None):
     """Each opening is (left, bottom, width, height). Returns the number of complete diamonds."""
     command = [os.environ["PROGRAM"], f"--width={width}", f"--height={height}", f"--bond={bond}"]
     for x, y, w, h in openings:
         command.append(f"--door={x},{w},{h}" if y == 0 else f"--window={x},{y},{w},{h}")
-    subprocess.run(command + [f"--diamond={side}", "-o", "wall.svg"], check=True, timeout=60)
+    command += [f"--diamond={side}", f"--plinth={plinth}", f"--top={top}", f"--margin={margin}"]
+    if lintel:
+        bearing, rows = lintel
+        command.append(f"--lintel={bearing},{rows}")
+    subprocess.run(command + ["-o", "wall.svg"], check=True, timeout=60)
 
     root = ElementTree.parse("wall.svg").getroot()
     bricks = [
         (rect.get("class"), *(int(rect.get(name)) for name in ("x", "y", "width")))
         for rect in root.iter(SVG + "rect")
-        if rect.get("class")
+        if rect.get("class") not in (None, "lintel")
     ]
-    solid = {(x, y) for x in range(width) for y in range(height)}
-    for x, y, w, h in openings:
-        solid -= {(x + i, y + j) for i in range(w) for j in range(h)}
+    lintels = [
+        tuple(int(rect.get(name)) for name in ("x", "y", "width", "height"))
+        for rect in root.iter(SVG + "rect")
+        if rect.get("class") == "lintel"
+    ]
+    masonry = set(squares([(0, 0, width, height)])) - set(squares(openings))
+    solid = masonry - set(squares(lintels))
 
-    covered = [(x + i, y) for _, x, y, w in bricks for i in range(w)]
-    assert len(covered) == len(solid) and set(covered) == solid, "a row isn't filled exactly"
+    covered = [(x + i, y) for _, x, y, w in bricks for i in range(w)] + squares(lintels)
+    assert len(covered) == len(masonry) and set(covered) == masonry, "a row isn't filled exactly"
+
+    if lintel:
+        assert not any((x, y + 1) in solid for x, y in squares(openings)), "a brick is on an opening"
+        ends = [(end, y - 1, bearing, 1) for x, y, w, _ in lintels for end in (x, x + w - bearing)]
+        assert set(squares(ends)) <= masonry, "a lintel's end rests on nothing"
+    else:
+        assert not lintels, "a lintel wasn't asked for"
 
     joints = {(x, y) for _, x, y, _ in bricks if (x - 1, y) in solid}
     assert not any((x, y + 1) in joints for x, y in joints), "two joints line up"
@@ -41,30 +91,51 @@ def check(width, height, openings, bond, side):
         tips = ((x, y + radius) for x, y in headers)
         return [(x, y) for x, y in tips if all((x + i, y + j) in headers for i, j in outline)]
 
-    drawn = len(centers({(x, y) for kind, x, y, _ in bricks if kind == "dark_header"}))
-    possible = centers({(x, y) for x, y in solid if (x + 1, y) in solid})
+    field = set(squares([(margin, plinth, width - 2 * margin, height - plinth - top)]))
+    field -= set(squares(openings + lintels, margin))
+    room = {(x, y) for x, y in field if (x + 1, y) in field}
+    dark = {(x, y) for kind, x, y, _ in bricks if kind == "dark_header"}
+    assert dark <= room, "a dark header is in a border"
+
+    drawn = len(centers(dark))
+    possible = centers(room)
     by_shift = Counter(((x - y) % (2 * radius), (x + y) % (2 * radius)) for x, y in possible)
     assert drawn == max(by_shift.values(), default=0), "another shift has more diamonds"
 
     texts = [text.text.replace(",", "") for text in root.iter(SVG + "text")]
     assert texts[0].startswith(f"{drawn} complete diamond"), texts[0]
     counts = Counter(kind for kind, *_ in bricks)
-    kinds = ["stretcher", "header", "three_quarter", "closer", "dark_header"]
-    assert texts[-16::3] == [str(counts[kind]) for kind in kinds] + [str(len(bricks))], texts[-18:]
+    sizes = sorted(Counter((w, h) for _, _, w, h in lintels).items())
+    table = texts[texts.index("red") :]
+    expected = [counts[kind] for kind, _ in KINDS.values()] + [len(bricks)] + [n for _, n in sizes]
+    assert table[2::3] == [str(count) for count in expected], table
+    assert table[19::3] == [f"lintel {w} by {h}" for (w, h), _ in sizes], table
+
+    listed = subprocess.check_output(command + ["--rows"], text=True, timeout=60)
+    heading, *lines, total = listed.splitlines()
+    stone = [("lintel", x, y + j, w) for x, y, w, h in lintels for j in range(h)]
+    assert sorted(read_rows(lines, width)) == sorted(bricks + stone), "the list is of another wall"
+    assert heading == next(root.iter(SVG + "text")).text, heading
+    assert total.split() == ["total:"] + [f"{counts[kind]}{key}" for key, (kind, _) in KINDS.items()]
     return drawn
 
 
-assert check(122, 43, [(52, 0, 18, 32), (14, 16, 18, 15), (90, 16, 18, 15)], "LS", 7) == 24
+house = [(52, 0, 18, 32), (14, 16, 18, 15), (90, 16, 18, 15)]
+assert check(122, 43, house, "LS", 7) == 24
+assert check(122, 43, house, "LS", 7, plinth=4, top=2, margin=2, lintel=(2, 2)) == 6
 assert check(90, 25, [(12, 0, 14, 18), (60, 12, 10, 8)], "L/S", 5) == 31
 assert check(9, 5, [(0, 0, 9, 5)], "L", 1_000) == 0
 
 # About 300 meters of garden wall, with a hundred openings.
-check(5_400, 48, [(20 + 53 * i, i % 4 * 7, 9 + i % 11, 20) for i in range(100)], "LLLS", 9)
+garden = [(20 + 53 * i, i % 4 * 7, 9 + i % 11, 20) for i in range(100)]
+check(5_400, 48, garden, "LLLS", 9)
+check(5_400, 48, garden, "LLLS", 9, plinth=3, top=1, margin=2, lintel=(3, 2))
 
 # The largest walls that are allowed.
 check(1_000, 500, [], "LS", 7)
 check(500_000, 1, [], "LSLS", 7)
 check(1, 500_000, [], "LS/SL", 7)
+check(1_000, 500, [(100, 0, 300, 200), (500, 50, 400, 150)], "LS", 7, 9, 4, 3, lintel=(50, 20))
 
 # One that's given in millimeters is refused, and leaves the last picture as it was.
 before = Path("wall.svg").read_bytes()
