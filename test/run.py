@@ -1,11 +1,14 @@
 #!/usr/bin/env python3
 """Runs the built program, and checks the rules on nothing but the SVG and the list that it writes."""
+import gc
 import os
 import re
 import subprocess
 from collections import Counter
 from pathlib import Path
 from xml.etree import ElementTree
+
+gc.disable()  # It would only scan the largest walls' squares over and over.
 
 SVG = "{http://www.w3.org/2000/svg}"
 WORD = re.compile(r"\((\d+)\)|\[(\d+)\]|(\d*)([LSTQD])")
@@ -91,9 +94,9 @@ def check(width, height, openings, bond, side, plinth=0, top=0, margin=0, lintel
         tips = ((x, y + radius) for x, y in headers)
         return [(x, y) for x, y in tips if all((x + i, y + j) in headers for i, j in outline)]
 
-    field = set(squares([(margin, plinth, width - 2 * margin, height - plinth - top)]))
-    field -= set(squares(openings + lintels, margin))
-    room = {(x, y) for x, y in field if (x + 1, y) in field}
+    # These are the places for a header's left half, so each edge to its right is one unit nearer.
+    room = set(squares([(margin, plinth, width - 2 * margin - 1, height - plinth - top)]))
+    room -= set(squares([(x - 1, y, w + 1, h) for x, y, w, h in openings + lintels], margin))
     dark = {(x, y) for kind, x, y, _ in bricks if kind == "dark_header"}
     assert dark <= room, "a dark header is in a border"
 
@@ -114,7 +117,7 @@ def check(width, height, openings, bond, side, plinth=0, top=0, margin=0, lintel
     listed = subprocess.check_output(command + ["--rows"], text=True, timeout=60)
     heading, *lines, total = listed.splitlines()
     stone = [("lintel", x, y + j, w) for x, y, w, h in lintels for j in range(h)]
-    assert sorted(read_rows(lines, width)) == sorted(bricks + stone), "the list is of another wall"
+    assert read_rows(lines, width) == sorted(bricks + stone, key=lambda piece: (piece[2], piece[1]))
     assert heading == next(root.iter(SVG + "text")).text, heading
     assert total.split() == ["total:"] + [f"{counts[kind]}{key}" for key, (kind, _) in KINDS.items()]
     return drawn
