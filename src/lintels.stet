@@ -96,7 +96,13 @@ fn with_lintel(lintels: [Rect], added: Rect) -> List<Rect> {
   }
 
   var others = List<Rect>(), joined = added
-  for lintel in lintels {
+  for at, lintel in lintels {
+    invariant are_all_separate(others)
+    invariant every other in others {
+      are_separate(other, joined)
+        and every later in at..lintels.size { are_separate(other, lintels[later]) }
+    }
+
     if lintel.bottom == joined.bottom
         and lintel.left <= joined.right()
         and joined.left <= lintel.right() {
@@ -193,7 +199,14 @@ pub fn place_lintels(
 
   spanned = openings.filter(opening => has_wall_above(opening, openings, height))
   var lintels = List<Rect>()
-  for opening in spanned {
+  for at, opening in spanned {
+    invariant every x: Int {
+      every y: Int {
+        any_starts_at(lintels, x, y)
+          == any done in 0..at { starts_at(size.over(spanned[done]), x, y) }
+      }
+    }
+
     // It's checked before it's joined, so that a neighbor isn't blamed for it.
     own = size.over(opening)
     if own.sticks_out(width, height) { fail WallError.lintel_outside(opening) }
