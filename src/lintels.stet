@@ -1,6 +1,8 @@
 // Puts a lintel on each opening that has wall above it, and joins those that meet.
+part proofs/lintels
+
 import ./rect { Rect, share_a_square }
-import ./wall { Length, Opening, WallError }
+import ./wall { Length, Opening, Wall, WallError }
 
 pub data LintelSize {
   bearing: Length,  // how far it reaches past each side of its opening

@@ -1,13 +1,14 @@
 // A whole wall, laid brick by brick.
 import ./bond { Bond }
 import ./lattice { Lattice, Radius }
+import ./lintels { lintels_fill_what_bricks_leave, no_brick_is_needed_on_an_opening }
 import ./rows {
   Brick, Kind, adds_no_joint, bridges_corners, closers_only_by_dark, cuts_only_at_edges,
   drops_no_joint, fills_exactly, follows_lattice, has_joint, is_laid_in_turn, lay_row,
   spellings_lay_the_same_row,
 }
 import ./shift { best_shift, diamonds_in, has_middle_diamond, is_best_centered }
-import ./wall { Wall }
+import ./wall { Opening, Wall }
 
 pub type Plan {
   pub readonly wall: Wall,
@@ -73,6 +74,28 @@ pub proof fn spellings_lay_the_same_bricks(wall: Wall, first: Bond, second: Bond
       spellings_lay_the_same_row(laid.rows[y], other.rows[y], wall, first, second, laid.lattice, y)
     }
   }
+}
+
+// Each square of a row that's outside the openings is in just one brick or lintel, and no other
+// square is in any.
+pub proof fn bricks_and_lintels_fill_exactly(plan: Plan, x: Int, y: Int) {
+  require 0 <= y < plan.rows.size
+  claim plan.rows[y].count(brick => brick.left <= x < brick.left + brick.kind.width)
+      + plan.wall.lintels.count(lintel => lintel.takes(x, y))
+    == Int(plan.wall.is_masonry(x, y))
+
+  lintels_fill_what_bricks_leave(plan.wall, x, y)
+}
+
+pub proof fn no_brick_sits_on_an_opening(plan: Plan, opening: Opening, x: Int, y: Int) {
+  require plan.wall.lintel_size is not none,
+    0 <= y < plan.rows.size,
+    plan.wall.openings.has(opening),
+    opening.rect().takes(x, y - 1)
+  claim every brick in plan.rows[y] { not (brick.left <= x < brick.left + brick.kind.width) }
+
+  no_brick_is_needed_on_an_opening(plan.wall, opening, x, y)
+  prove plan.rows[y].count(brick => brick.left <= x < brick.left + brick.kind.width) == 0
 }
 
 pub fn Plan.count(self, kind: Kind) -> Int {

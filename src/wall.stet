@@ -1,6 +1,8 @@
 // The wall, with its openings, lintels and borders. Everything is measured in quarter bricks from
 // the bottom left corner, and a row is one unit high.
-import ./lintels { LintelSize, are_lintels_of, blames_a_lintel, lintels_fit, place_lintels }
+import ./lintels {
+  LintelSize, are_lintels_of, blames_a_lintel, is_open, lintels_fit, place_lintels,
+}
 import ./rect { Rect, share_a_square }
 
 // Far beyond any real wall, and small enough that an area can't overflow.
@@ -102,6 +104,7 @@ pub fn Wall.new(
   }
 
   claim (fails WallError.too_large) == (width * height > 500_000)
+  claim if fails WallError.no_row_between_borders { borders.plinth + borders.top >= height }
 
   // A refusal names openings that are really at fault.
   claim if fails WallError.outside(opening) {
@@ -137,6 +140,11 @@ pub fn Wall.new(
   }
 
   Wall { width, height, openings, borders, lintel_size, lintels: placed }
+}
+
+// Whether the unit square at x in row y is to be filled, with either brick or stone.
+pub spec fn Wall.is_masonry(self, x: Int, y: Int) -> Bool {
+  0 <= x < @width and 0 <= y < @height and not is_open(@openings, x, y)
 }
 
 // Whether the unit square at x in row y is in the wall, and in none of its openings or lintels.
