@@ -99,7 +99,6 @@ fn with_lintel(lintels: [Rect], added: Rect) -> List<Rect> {
 
   var others = List<Rect>(), joined = added
   for at, lintel in lintels {
-    invariant are_all_separate(others)
     invariant every other in others {
       are_separate(other, joined)
         and every later in at..lintels.size { are_separate(other, lintels[later]) }

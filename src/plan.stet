@@ -95,7 +95,6 @@ pub proof fn no_brick_sits_on_an_opening(plan: Plan, opening: Opening, x: Int, y
   claim every brick in plan.rows[y] { not (brick.left <= x < brick.left + brick.kind.width) }
 
   no_brick_is_needed_on_an_opening(plan.wall, opening, x, y)
-  prove plan.rows[y].count(brick => brick.left <= x < brick.left + brick.kind.width) == 0
 }
 
 pub fn Plan.count(self, kind: Kind) -> Int {

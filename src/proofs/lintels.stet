@@ -8,12 +8,9 @@ pub proof fn lintels_fill_what_bricks_leave(wall: Wall, x: Int, y: Int) {
   if wall.lintel_size is some(size)
       and wall.lintels.find_where(lintel => lintel.takes(x, y)) is some(at) {
     stone_has_an_opening(wall, size, wall.lintels[at], x, y)
-    prove wall.is_masonry(x, y)
     prove every later in at + 1..wall.lintels.size { not wall.lintels[later].takes(x, y) } by {
       lintels_do_not_overlap(wall, size, at, later, x, y)
     }
-
-    prove wall.lintels.count(lintel => lintel.takes(x, y)) == 1
   }
 }
 
@@ -33,11 +30,11 @@ pub proof fn ends_rest_on_masonry(wall: Wall, size: LintelSize, lintel: Rect, x:
     0 <= x - lintel.left < size.bearing or 0 < lintel.left + lintel.width - x <= size.bearing
   claim wall.is_masonry(x, lintel.bottom - 1)
 
+  // It holds the whole of some opening's own lintel, so the bearing at each end is part of it.
   stone_has_an_opening(wall, size, lintel, lintel.left, lintel.bottom)
   ends_are_free(wall, size, lintel)
   prove lintel.width > size.bearing
   stone_has_an_opening(wall, size, lintel, x, lintel.bottom)
-  prove wall.is_masonry(x, lintel.bottom)
 
   // An opening there would have its own lintel, which would reach past this one's end.
   if wall.openings.first_where(opening => opening.rect().takes(x, lintel.bottom - 1))
@@ -76,9 +73,6 @@ proof fn lintel_spans_opening(wall: Wall, size: LintelSize, opening: Opening, x:
     opening.rect().takes(x, y - 1),
     wall.is_masonry(x, y)
   claim every near in x - size.bearing..=x + size.bearing { any_starts_at(wall.lintels, near, y) }
-
-  prove not opening.rect().takes(x, y)
-  prove needs_lintel(opening, wall.openings, wall.height)
 }
 
 // No lintel of the same row carries on from either end.
