@@ -2,12 +2,13 @@
 
 Lays a brick bond around doors and windows, and fits a lattice of dark headers into it, shifted to
 keep as many diamonds complete as it can. It writes an SVG elevation, with the bricks counted by
-color and cut.
+color and cut, or a list of the rows to build from.
 
 Build it with `stet build`, and then:
 
     tmp/main --width 122 --height 43 --door 52,18,32 --window 14,16,18,15 --window 90,16,18,15 -o wall.svg
     tmp/main --width 90 --height 25 --door 12,14,18 --bond L/S --diamond 5 > english.svg
+    tmp/main --width 90 --height 25 --door 12,14,18 --plinth 4 --top 2 --margin 2 --lintel 2,2 --rows
 
 Everything is measured in quarter bricks from the bottom left corner. A long face (a stretcher) is 4
 wide, a short one (a header) is 2, and a row is 1 high.
@@ -19,7 +20,11 @@ wide, a short one (a header) is 2, and a row is 1 high.
 | `--window LEFT,BOTTOM,WIDTH,HEIGHT` | An opening at any height. Repeat it for more |
 | `--bond FACES` | Long (`L`) and short (`S`) faces, with `/` between rows, from the bottom up. Every other row is moved along for you. `LS` is Flemish and the default, `L/S` English, `LLS` monk and `LLLS` Flemish garden wall |
 | `--diamond N` | Dark headers along each side of a diamond: 3 or more, and 7 by default. It comes out 2N wide and 2N − 1 high |
-| `-o FILE` | Saves the picture in place of printing it |
+| `--plinth N`, `--top N` | Keep dark headers out of the bottom N rows and the top N rows. Both are 0 by default, and they have to leave a row between them |
+| `--margin N` | Keeps dark headers out of the N units at each end of the wall, and on all four sides of each opening and lintel. It's 0 by default |
+| `--lintel BEARING,ROWS` | Puts a stone lintel on each opening, ROWS high and reaching BEARING units past each side. Both are at least 1 |
+| `--rows` | Lists the rows as text, in place of the picture |
+| `-o FILE` | Saves the picture or the list in place of printing it |
 
 A bond is laid the same however it's spelled, though the caption gives it as it was written, in
 capitals:
@@ -29,25 +34,51 @@ capitals:
   like the row beneath. So `LS/SL` is laid as `LS`, `SL/LS` as `SL`, and `LLSLLS/SLL` as `LLS`. But
   `LS/LS/SL/SL` isn't `LS`, since its third row isn't one that's moved.
 
-It exits with 2 for bad input, such as a wall that's too large or openings that overlap or leave it,
-and with 1 if the picture can't be written.
+The plinth, the top and the margin are borders of plain red brick. A diamond that loses a header to a
+border or a lintel isn't complete, and the lattice is shifted with that in mind.
+
+An opening with no wall directly above any of it gets no lintel, as when it reaches the top, or is a
+door wholly under a fanlight. Lintels that start in the same row, and overlap or touch, become one.
+A lintel may not leave the wall, or overlap an opening or a lintel that starts in another row. The
+picture counts lintels by size, apart from the bricks.
+
+The list has the picture's heading, a line for each row from 1 at the bottom, and the totals:
+
+    8: T 2S D L [18] S D (6) S
+    total: 14L 76S 1T 0Q 61D
+
+A row reads from left to right. `L` is a stretcher, `S` a red header, `T` a three-quarter, `Q` a
+quarter and `D` a dark header, and `2S` is two red headers side by side. `[18]` is a lintel 18 wide,
+which is given in each of its rows, and `(6)` is a gap 6 wide.
+
+It exits with 2 for bad input, such as a wall that's too large, openings that overlap or leave it, or
+a lintel that doesn't fit, and with 1 if the picture or the list can't be written.
 
 ## What's proved
-Of what it's given (src/wall.stet, src/bond.stet and src/spelling.stet):
-- The wall has the size and the openings that it was given. It's refused for its size just when its
-  width times its height is over 500,000. Otherwise it's refused just when an opening leaves it or
-  two overlap, and the refusal names openings that are at fault.
+Of what it's given (src/wall.stet, src/lintels.stet, src/bond.stet and src/spelling.stet):
+- The wall has the size, the openings and the borders that it was given. It's refused for its size
+  just when its width times its height is over 500,000. Otherwise it's refused just when an opening
+  leaves it, two overlap, the plinth and the top leave no row, or a lintel doesn't fit. The openings
+  that a refusal names are at fault, or their own lintels are.
+- The lintels are just those that the rules above call for, and there are none unless they're asked
+  for.
 - A bond is refused just when a row is empty or has anything but L and S, in upper or lower case.
   Its joints are where its letters put them, by the two rules above, with every other row moved
   along.
 
-For every wall that it lays (the claims are in src/plan.stet):
+For every wall that it lays (the claims are in src/plan.stet and src/proofs/lintels.stet):
 - It's laid for the wall, the bond and the diamond size that it was given.
 - Any other spelling of its bond lays the very same bricks.
-- Every row fills its span exactly, with no gap, no overlap and no brick in an opening.
+- Bricks and lintels together fill every row exactly, with no gap, no overlap and nothing in an
+  opening.
+- With lintels, no brick sits directly on an opening, and each lintel's ends rest on its whole
+  bearing of brick or stone.
+
+And of its bricks, to which a lintel counts as an opening:
 - Wherever two bricks meet, no two meet at the same place in the row above or below. The side of an
   opening doesn't count as a joint.
-- Dark bricks are whole headers, in just those places on the lattice that have room for one.
+- Dark bricks are whole headers, in just those places on the lattice that have room for one with
+  neither half in a border.
 - A cut brick always touches an opening or an end of the wall. One that's cut to a quarter has
   either a dark header or another edge on its other side.
 - The bricks follow the bond, which slides one unit to the right if the lattice needs that. A joint
@@ -56,21 +87,27 @@ For every wall that it lays (the claims are in src/plan.stet):
   pier.
 - A joint only falls just above or below an opening's corner if it's beside a dark header, a cut
   brick, or a stretcher that bridges another corner.
-- The count of complete diamonds is right, and no other shift of the lattice has more.
+- The count of complete diamonds, which are clear of the borders, is right, and no other shift of the
+  lattice has more.
 - No shift with as many is nearer to being centered. If no diamond can be complete, one is at the
-  middle of the wall, to within half a unit each way.
+  middle of the wall, to within half a unit each way. The middle is halfway between the plinth and
+  the top border.
 
-These proofs start after the options have been read, and stop before the picture is drawn. They cover
-the runs that finish. Overflow and indexes are checked at run time.
+These proofs start after the options have been read, and stop before the picture or the list is
+written. They cover the runs that finish. Overflow and indexes are checked at run time.
 
 ## What's only tested
 - Reading the options and passing them on, the messages and the exit codes, and that a refusal
   leaves the `-o` file alone.
 - The picture and its counts. The tests read the SVG of generated walls back into shapes on the page,
-  and check the place of each brick, door, window and ruler mark, that nothing else covers the wall,
-  the colors and the table, and that each text fits on the page in a wide font. They don't check
-  where the bars inside an opening are.
+  and check the place of each brick, lintel, door, window and ruler mark, that nothing else covers
+  the wall, the colors and the table, and that each text fits on the page in a wide font. They don't
+  check where the bars inside an opening are.
+- The list, and that it shows the same wall as the picture. The tests lay generated walls from their
+  lists, and compare each piece with the SVG's.
+- That bricks meet a lintel exactly as they would a window in its place.
 - That the best centered shift is also the nearest to being symmetric, as a mirror shows it.
 
 test/run.py runs the built program, on the largest walls among others. From the SVG alone, it checks
-the rows, the joints, the dark and cut bricks, the number of diamonds and the counts again.
+the rows, the joints, the dark and cut bricks, the borders, the lintels, the number of diamonds and
+the counts again, and then compares the list with it.
