@@ -1,18 +1,19 @@
 # Notes
 
 ## Open questions about the spec
-None.
+- Should a band run through a border? Its ticket says "along the length of the wall", but doesn't name the borders, so rule 3 stands: a band stops short of a margin, and one in the plinth or the top border stays red.
 
 ## Rules that must always hold
 1. Bricks and lintels together fill every row exactly: no gap, no overlap, and nothing in an opening or past the wall's end.
 2. No vertical joint stands directly on another. A joint is where two bricks meet, so the side of an opening or the end of a lintel isn't one, and a joint may carry on its line.
-3. Every dark brick is a whole header on the lattice, with neither half in a border, and the lattice misses no other that there's room for.
+3. Every dark brick is a whole header on the lattice or in a band, with neither half in a border, and the lattice misses no other that there's room for.
 4. No other shift of the lattice would give more complete diamonds, clear of the borders and lintels.
 5. A brick is only cut where it touches the wall's end, an opening or a lintel.
 6. The picture shows the wall that was laid, and its counts are those of the picture. The list of rows shows the very same wall.
 7. Two spellings of one bond, by the README's two rules, lay the very same bricks on every wall.
 8. A wall is refused for its size just when its width times its height is over 500,000. A refusal prints no picture or list, and neither creates nor changes the `-o` file.
 9. With `--lintel`, no brick sits directly on an opening, and each lintel's ends rest on BEARING units of brick or stone.
+10. A band changes no brick in any other row, and changes neither the lattice's shift nor the number of complete diamonds.
 
 ## Other rules
 - A height is a count of rows: a brick is 4 long, 2 wide and 1 high.
@@ -26,10 +27,12 @@ None.
 - Where a stretcher and a header would both do, the row takes the one that bridges the corner of an opening. A dark header, a nearby edge or a second corner can still put a joint in line with the opening's side. A stretcher isn't split for a corner that can't be bridged.
 - Openings may touch each other and the wall's edges. Whether the wall would stand is left to the builder.
 - A border is red brick, laid like the rest, and its bond slides with the rest. A margin that leaves no room for any dark header isn't refused.
+- A band's headers fall in step with the lattice's, by rules 2 and 3, so a band may begin or end with a red closer, as in `Q 12D Q`. A pier that's 2 wide has no joint, so it takes a dark header whether it's in step or not.
+- A band with no room for any dark header, as in the plinth, changes nothing, and gets no refusal or warning.
 - Bricks meet a lintel exactly as they would a window in its place.
 - An opening that's wholly under several others gets no lintel. One that's only partly under another gets a lintel that overlaps it, and so is refused.
 - Lintels are checked before they're joined, so a refusal names an opening whose own lintel is at fault.
 - The caption gives only the borders that aren't 0. Lintels are counted below the bricks' total, narrowest first, and joined ones count as one.
 - The list's heading is the picture's, to the letter. Its other numbers have no commas, and it gives a gap at a row's end like any other.
 - The counts are of pieces in the face of the wall, with nothing for waste or for a second leaf.
-- No number may be over 1,000,000,000, so that nothing overflows. One that is gets its option's own message, and not the one about a wall's size. A wall that's too large is refused before its openings are looked at. Then come the borders, and last the lintels.
+- No number may be over 1,000,000,000, so that nothing overflows. One that is gets its option's own message, and not the one about a wall's size. A wall that's too large is refused before its openings are looked at. Then come the borders, the lintels, and last a band that's above the wall.
