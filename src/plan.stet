@@ -4,7 +4,7 @@ import ./lattice { Lattice, Radius }
 import ./lintels { lintels_fill_what_bricks_leave, no_brick_is_needed_on_an_opening }
 import ./rows {
   Brick, Kind, adds_no_joint, bridges_corners, closers_only_by_dark, cuts_only_at_edges,
-  drops_no_joint, fills_exactly, follows_lattice, has_joint, is_laid_in_turn, lay_row,
+  drops_no_joint, fills_exactly, places_dark_headers, has_joint, is_laid_in_turn, lay_row,
   spellings_lay_the_same_row,
 }
 import ./shift { best_shift, diamonds_in, has_middle_diamond, is_best_centered }
@@ -19,7 +19,7 @@ pub type Plan {
 }
   claim @rows.size == @wall.height
   claim every y, row in @rows { fills_exactly(row, @wall, y) }
-  claim every y, row in @rows { follows_lattice(row, @wall, @lattice, y) }
+  claim every y, row in @rows { places_dark_headers(row, @wall, @lattice, false, y) }
   claim every y, row in @rows { cuts_only_at_edges(row, @wall, y) }
   claim every row in @rows { closers_only_by_dark(row) }
   claim every y, row in @rows { adds_no_joint(row, @wall, @bond, @lattice, y) }
@@ -45,12 +45,12 @@ pub fn Plan.new(take wall: Wall, take bond: Bond, radius: Radius) -> Plan {
   claim best_shift(old wall, radius) returns _
   claim result.lattice == best_shift(old wall, radius).lattice
   claim every y, row in result.rows {
-    is_laid_in_turn(row, result.wall, result.bond, result.lattice, y, result.wall.width)
+    is_laid_in_turn(row, result.wall, result.bond, result.lattice, false, y, result.wall.width)
   }
 
   choice = best_shift(wall, radius)
   var laid = List<List<Brick>>()
-  for y in 0..wall.height { laid.push(lay_row(wall, bond, choice.lattice, y)) }
+  for y in 0..wall.height { laid.push(lay_row(wall, bond, choice.lattice, false, y)) }
 
   Plan {
     wall,
@@ -71,7 +71,16 @@ pub proof fn spellings_lay_the_same_bricks(wall: Wall, first: Bond, second: Bond
 
   if Plan.new(wall, first, radius) returns laid and Plan.new(wall, second, radius) returns other {
     prove every y in 0..wall.height { laid.rows[y] == other.rows[y] } by {
-      spellings_lay_the_same_row(laid.rows[y], other.rows[y], wall, first, second, laid.lattice, y)
+      spellings_lay_the_same_row(
+        laid.rows[y],
+        other.rows[y],
+        wall,
+        first,
+        second,
+        laid.lattice,
+        false,
+        y,
+      )
     }
   }
 }

@@ -34,17 +34,33 @@ pub spec fn has_joint(row: [Brick], x: Int) -> Bool {
   row.any(brick => brick.left + brick.kind.width == x) and row.any(brick => brick.left == x)
 }
 
-// Whether this place is on the lattice, and has room for a header that's clear of the borders.
-spec fn wants_dark(wall: Wall, lattice: Lattice, x: Int, y: Int) -> Bool {
-  lattice.passes_through(x, y) and wall.may_be_dark(x, y) and wall.may_be_dark(x + 1, y)
+// A band's headers are in step with the lattice's, except for one that's a pier by itself.
+spec fn suits_band(wall: Wall, lattice: Lattice, x: Int, y: Int) -> Bool {
+  (x - y - lattice.rising) % 2 == 0
+    or not wall.needs_brick(x - 1, y) and not wall.needs_brick(x + 2, y)
 }
 
-// The dark bricks are whole headers, in just those places on the lattice that have room for one.
-pub spec fn follows_lattice(row: [Brick], wall: Wall, lattice: Lattice, y: Int) -> Bool {
+// Whether this place is on the lattice or in a band, and has room for a header that's clear of the
+// borders.
+spec fn wants_dark(wall: Wall, lattice: Lattice, is_band: Bool, x: Int, y: Int) -> Bool {
+  (lattice.passes_through(x, y) or is_band and suits_band(wall, lattice, x, y))
+    and wall.may_be_dark(x, y)
+    and wall.may_be_dark(x + 1, y)
+}
+
+// The dark bricks are whole headers, in just those places on the lattice or in a band that have
+// room for one.
+pub spec fn places_dark_headers(
+  row: [Brick],
+  wall: Wall,
+  lattice: Lattice,
+  is_band: Bool,
+  y: Int,
+) -> Bool {
   row.all(brick => (brick.kind.color == "dark") == (brick.kind == :dark_header))
     and row.all(brick => brick.kind != :dark_header or brick.kind.width == 2)
     and every x in 0..wall.width {
-      row.has(Brick { left: x, kind: :dark_header }) == wants_dark(wall, lattice, x, y)
+      row.has(Brick { left: x, kind: :dark_header }) == wants_dark(wall, lattice, is_band, x, y)
     }
 }
 
@@ -127,10 +143,18 @@ pub spec fn bridges_corners(row: [Brick], wall: Wall, y: Int) -> Bool {
 // The lap follows the lattice, so that both ends of every dark header are on it.
 fn is_on_lap(lattice: Lattice, x: Int, y: Int) -> Bool { (x + y + lattice.falling) % 2 == 0 }
 
-fn is_dark(wall: Wall, lattice: Lattice, x: Int, y: Int) -> Bool {
-  claim if result { is_on_lap(lattice, x, y) }
+// Whether a header at x would add no joint that's off the lap. Between two edges, it adds none.
+fn keeps_lap(wall: Wall, lattice: Lattice, x: Int, y: Int) -> Bool {
+  is_on_lap(lattice, x, y) or not wall.is_solid(x - 1, y) and not wall.is_solid(x + 2, y)
+}
 
-  lattice.has_header(x, y) and wall.has_room_for_dark_header(x, y)
+fn is_dark(wall: Wall, lattice: Lattice, is_band: Bool, x: Int, y: Int) -> Bool {
+  claim if result {
+    is_on_lap(lattice, x, y) or is_band and keeps_lap(wall, lattice, x, y)
+  }
+
+  (lattice.has_header(x, y) or is_band and keeps_lap(wall, lattice, x, y))
+    and wall.has_room_for_dark_header(x, y)
 }
 
 // Past this much room, the next edge has no bearing on which brick to lay.
@@ -155,18 +179,18 @@ fn is_at_corner(wall: Wall, x: Int, y: Int) -> Bool {
 
 // Whether the row has a corner at x, and a stretcher could be laid across it. A dark header leaves
 // no way to, and nor does an edge that would be left with a closer.
-fn can_bridge(wall: Wall, lattice: Lattice, x: Int, y: Int) -> Bool {
+fn can_bridge(wall: Wall, lattice: Lattice, is_band: Bool, x: Int, y: Int) -> Bool {
   wall.is_solid(x, y)
     and is_at_corner(wall, x, y)
-    and not is_dark(wall, lattice, x, y)
+    and not is_dark(wall, lattice, is_band, x, y)
     and room_ahead(wall, x, y) != 3
 }
 
 // Decides between the two whole bricks where either would do. The bond has the say, except that a
 // brick should bridge the corner of an opening, where a joint would carry on the line of its side.
-fn prefers_header(wall: Wall, bond: Bond, lattice: Lattice, x: Int, y: Int) -> Bool {
+fn prefers_header(wall: Wall, bond: Bond, lattice: Lattice, is_band: Bool, x: Int, y: Int) -> Bool {
   if is_at_corner(wall, x + 2, y) { return false }
-  if can_bridge(wall, lattice, x + 4, y) { return true }
+  if can_bridge(wall, lattice, is_band, x + 4, y) { return true }
 
   slide = lattice.falling % 2  // This puts the bond's joints on the lap.
   bond.has_joint(x + 2 - slide, y)
@@ -174,29 +198,29 @@ fn prefers_header(wall: Wall, bond: Bond, lattice: Lattice, x: Int, y: Int) -> B
 
 // Whether a brick that starts on the lap at x will be forced: by the lattice, by an edge that's
 // three units on, or by a corner that a stretcher can bridge.
-spec fn forces_brick(wall: Wall, lattice: Lattice, x: Int, y: Int) -> Bool {
-  if wants_dark(wall, lattice, x, y) { return true }
+spec fn forces_brick(wall: Wall, lattice: Lattice, is_band: Bool, x: Int, y: Int) -> Bool {
+  if wants_dark(wall, lattice, is_band, x, y) { return true }
   if not wall.needs_brick(x + 1, y) or not wall.needs_brick(x + 2, y) { return false }
 
   not wall.needs_brick(x + 3, y)
     or has_corner(wall, x + 2, y)
-      and not wants_dark(wall, lattice, x + 2, y)
+      and not wants_dark(wall, lattice, is_band, x + 2, y)
       and (not wall.needs_brick(x + 4, y) or wall.needs_brick(x + 5, y))
 }
 
 // Chooses the brick that starts at x. A closer is weak, so it's only used where the gap beside an
 // edge is a single unit.
-fn next_kind(wall: Wall, bond: Bond, lattice: Lattice, x: Int, y: Int) -> Kind {
+fn next_kind(wall: Wall, bond: Bond, lattice: Lattice, is_band: Bool, x: Int, y: Int) -> Kind {
   require wall.is_solid(x, y)
   claim every at in x..x + result.width { wall.is_solid(at, y) }
   claim if wall.is_solid(x + result.width, y) { is_on_lap(lattice, x + result.width, y) }
-  claim (result == :dark_header) == is_dark(wall, lattice, x, y)
-  claim every at in x + 1..x + result.width { not is_dark(wall, lattice, at, y) }
+  claim (result == :dark_header) == is_dark(wall, lattice, is_band, x, y)
+  claim every at in x + 1..x + result.width { not is_dark(wall, lattice, is_band, at, y) }
   claim if result is :closer | :three_quarter {
     not is_on_lap(lattice, x, y) or not wall.is_solid(x + result.width, y)
   }
 
-  claim if is_on_lap(lattice, x, y) and forces_brick(wall, lattice, x, y) {
+  claim if is_on_lap(lattice, x, y) and forces_brick(wall, lattice, is_band, x, y) {
     is_forced(Brick { left: x, kind: result }, wall, y)
   }
 
@@ -205,7 +229,7 @@ fn next_kind(wall: Wall, bond: Bond, lattice: Lattice, x: Int, y: Int) -> Kind {
       and (not wants_joint(bond, lattice, x + result.width, y)
         or has_corner(wall, x + result.width, y)) {
     is_forced(Brick { left: x, kind: result }, wall, y)
-      or forces_brick(wall, lattice, x + result.width, y)
+      or forces_brick(wall, lattice, is_band, x + result.width, y)
   }
 
   claim every at in x + 1..x + result.width {
@@ -216,9 +240,9 @@ fn next_kind(wall: Wall, bond: Bond, lattice: Lattice, x: Int, y: Int) -> Kind {
   }
 
   room = room_ahead(wall, x, y)
-  if is_dark(wall, lattice, x, y) { return :dark_header }
-  if room == 1 or is_dark(wall, lattice, x + 1, y) { return :closer }
-  if is_dark(wall, lattice, x + 2, y) { return :header }
+  if is_dark(wall, lattice, is_band, x, y) { return :dark_header }
+  if room == 1 or is_dark(wall, lattice, is_band, x + 1, y) { return :closer }
+  if is_dark(wall, lattice, is_band, x + 2, y) { return :header }
 
   match (room, is_on_lap(lattice, x, y)) {
     (2, _) => :header
@@ -226,7 +250,7 @@ fn next_kind(wall: Wall, bond: Bond, lattice: Lattice, x: Int, y: Int) -> Kind {
     (4, false) => :stretcher
     (_, false) => :three_quarter
     (5, true) => :header  // A stretcher would leave room for only a closer.
-    else => if prefers_header(wall, bond, lattice, x, y) { :header } else { :stretcher }
+    else => if prefers_header(wall, bond, lattice, is_band, x, y) { :header } else { :stretcher }
   }
 }
 
@@ -245,30 +269,31 @@ pub spec fn is_laid_in_turn(
   wall: Wall,
   bond: Bond,
   lattice: Lattice,
+  is_band: Bool,
   y: Int,
   end: Int,
 ) -> Bool {
   is_gap(wall, end_of(row), end, y) and every at, brick in row {
     is_gap(wall, end_of(row[..at]), brick.left, y)
       and wall.is_solid(brick.left, y)
-      and brick.kind == next_kind(wall, bond, lattice, brick.left, y)
+      and brick.kind == next_kind(wall, bond, lattice, is_band, brick.left, y)
   }
 }
 
 // Returns the bricks of row y, from left to right.
-pub fn lay_row(wall: Wall, bond: Bond, lattice: Lattice, y: Int) -> List<Brick> {
+pub fn lay_row(wall: Wall, bond: Bond, lattice: Lattice, is_band: Bool, y: Int) -> List<Brick> {
   claim fills_exactly(result, wall, y)
   claim every x: Int {
     if has_joint(result, x) { (x + y + lattice.falling) % 2 == 0 }
   }
 
-  claim follows_lattice(result, wall, lattice, y)
+  claim places_dark_headers(result, wall, lattice, is_band, y)
   claim cuts_only_at_edges(result, wall, y)
   claim closers_only_by_dark(result)
   claim adds_no_joint(result, wall, bond, lattice, y)
   claim drops_no_joint(result, wall, bond, lattice, y)
   claim bridges_corners(result, wall, y)
-  claim is_laid_in_turn(result, wall, bond, lattice, y, wall.width)
+  claim is_laid_in_turn(result, wall, bond, lattice, is_band, y, wall.width)
 
   var bricks = List<Brick>(), x = 0
   while x < wall.width {
@@ -280,29 +305,29 @@ pub fn lay_row(wall: Wall, bond: Bond, lattice: Lattice, y: Int) -> List<Brick> 
     invariant if wall.is_solid(x - 1, y) and wall.is_solid(x, y) { is_on_lap(lattice, x, y) }
     invariant every at in 0..wall.width {
       bricks.has(Brick { left: at, kind: :dark_header })
-        == (at < x and is_dark(wall, lattice, at, y))
+        == (at < x and is_dark(wall, lattice, is_band, at, y))
     }
 
     invariant every brick in bricks {
       brick.right() <= x
         and wall.is_solid(brick.left, y)
-        and brick.kind == next_kind(wall, bond, lattice, brick.left, y)
+        and brick.kind == next_kind(wall, bond, lattice, is_band, brick.left, y)
     }
 
     invariant every brick in bricks {
       if brick.right() == x
           and wall.is_solid(x, y)
           and (not wants_joint(bond, lattice, x, y) or has_corner(wall, x, y)) {
-        is_forced(brick, wall, y) or forces_brick(wall, lattice, x, y)
+        is_forced(brick, wall, y) or forces_brick(wall, lattice, is_band, x, y)
       }
     }
 
     invariant adds_no_joint(bricks, wall, bond, lattice, y) and bridges_corners(bricks, wall, y)
     invariant drops_no_joint(bricks, wall, bond, lattice, y)
-    invariant x <= wall.width and is_laid_in_turn(bricks, wall, bond, lattice, y, x)
+    invariant x <= wall.width and is_laid_in_turn(bricks, wall, bond, lattice, is_band, y, x)
 
     if wall.is_solid(x, y) {
-      brick = Brick { left: x, kind: next_kind(wall, bond, lattice, x, y) }
+      brick = Brick { left: x, kind: next_kind(wall, bond, lattice, is_band, x, y) }
       bricks.push(brick)
       x = brick.right()
     } else {

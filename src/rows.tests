@@ -1,15 +1,15 @@
 import ./lattice { Point }
-import ./wall { Opening }
+import ./wall { Borders, Opening }
 
 // Lattices whose lines miss the bottom rows of a short wall, with row 0's lap even and odd.
 const even_lap = Lattice { radius: 50, rising: 50, falling: 50 }
 const odd_lap = Lattice { radius: 50, rising: 51, falling: 51 }
 
 // Writes a row with one letter for each brick: L, S, D for dark, or the width of a cut one.
-fn spell(wall: Wall, bond_name: Str, lattice: Lattice, y: Int) -> Text {
+fn spell(wall: Wall, bond_name: Str, lattice: Lattice, y: Int, is_band: Bool = false) -> Text {
   pattern = Bond.read(bond_name) else panic("not a bond")
   var letters = ""
-  for brick in lay_row(wall, pattern, lattice, y) {
+  for brick in lay_row(wall, pattern, lattice, is_band, y) {
     letters.add(match brick.kind {
       :stretcher => "L"
       :header => "S"
@@ -73,4 +73,25 @@ test "a stretcher isn't split for a corner that can't be bridged" {
 
   // With neither in the way, it is split.
   expect spell(Wall(16, 2, [long_window]), "L", even_lap, 0) == "LSLSL"
+}
+
+fn spell_band(wall: Wall, lattice: Lattice, y: Int) -> Text {
+  spell(wall, "L", lattice, y, is_band: true)
+}
+
+test "a band keeps to the lap with closers, unless one header makes the whole pier" {
+  piers = [1, 2, 3, 4, 5, 6, 7].map(width => Wall(width, 1, []))
+  expect piers.map(pier => spell_band(pier, even_lap, 0)).join(" ") == "1 D D1 DD DD1 DDD DDD1"
+  expect piers.map(pier => spell_band(pier, odd_lap, 0)).join(" ") == "1 D 1D 1D1 1DD 1DD1 1DDD"
+}
+
+test "a band gets back on the lap after a door of odd width" {
+  door = Opening { kind: :door, left: 4, bottom: 0, width: 3, height: 1 }
+  expect spell_band(Wall(12, 1, [door]), even_lap, 0) == "DD1DD"
+}
+
+test "a band stays out of the borders" {
+  bordered = Wall(16, 4, [], Borders { plinth: 1, top: 1, margin: 3 })
+  expect [0, 1, 2, 3].map(y => spell_band(bordered, even_lap, y)).join(" ")
+    == "LLLL 3DDDDD3 LDDDDL 3SLL3"
 }

@@ -8,14 +8,15 @@ pub proof fn spellings_lay_the_same_row(
   first: Bond,
   second: Bond,
   lattice: Lattice,
+  is_band: Bool,
   y: Size,
 ) {
   require first.is_spelling_of(second),
-    is_laid_in_turn(row, wall, first, lattice, y, wall.width),
-    is_laid_in_turn(other, wall, second, lattice, y, wall.width)
+    is_laid_in_turn(row, wall, first, lattice, is_band, y, wall.width),
+    is_laid_in_turn(other, wall, second, lattice, is_band, y, wall.width)
   claim row == other
 
-  rows_begin_alike(row, other, wall, first, second, lattice, y, min(row.size, other.size))
+  rows_begin_alike(row, other, wall, first, second, lattice, is_band, y, min(row.size, other.size))
 }
 
 proof fn rows_begin_alike(
@@ -25,19 +26,20 @@ proof fn rows_begin_alike(
   first: Bond,
   second: Bond,
   lattice: Lattice,
+  is_band: Bool,
   y: Size,
   count: Int,
 ) {
   require first.is_spelling_of(second),
     0 <= count <= min(row.size, other.size),
-    is_laid_in_turn(row, wall, first, lattice, y, wall.width),
-    is_laid_in_turn(other, wall, second, lattice, y, wall.width)
+    is_laid_in_turn(row, wall, first, lattice, is_band, y, wall.width),
+    is_laid_in_turn(other, wall, second, lattice, is_band, y, wall.width)
   claim row[..count] == other[..count]
 
   if count > 0 {
-    rows_begin_alike(row, other, wall, first, second, lattice, y, count - 1)
+    rows_begin_alike(row, other, wall, first, second, lattice, is_band, y, count - 1)
     spec x = row[count - 1].left
-    spellings_choose_alike(wall, first, second, lattice, x, y)
+    spellings_choose_alike(wall, first, second, lattice, is_band, x, y)
   }
 }
 
@@ -46,11 +48,13 @@ proof fn spellings_choose_alike(
   first: Bond,
   second: Bond,
   lattice: Lattice,
+  is_band: Bool,
   x: Position,
   y: Size,
 ) {
   require first.is_spelling_of(second), wall.is_solid(x, y)
-  claim next_kind(wall, first, lattice, x, y) == next_kind(wall, second, lattice, x, y)
+  claim next_kind(wall, first, lattice, is_band, x, y)
+    == next_kind(wall, second, lattice, is_band, x, y)
 
   spellings_have_the_same_joints(first, second, y)
 }
