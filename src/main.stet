@@ -22,6 +22,7 @@ data Options {
   top: Depth = 0,             // rows at the top with no dark headers
   margin: Depth = 0,          // units with no dark headers by each end, opening and lintel
   lintel: LintelSize?,        // a lintel on each opening: BEARING past each side, and ROWS high
+  bands: List<Row>,           // a row of dark headers, from 1 at the bottom, kept out of borders
   rows: Bool,                 // list each row's bricks as text, in place of the SVG
   out: cli.File?,             // where to save the SVG or the list, if not to standard output
 }
@@ -31,10 +32,12 @@ Options is cli.Cli {
   windows as "--window LEFT,BOTTOM,WIDTH,HEIGHT",
   bond as "--bond FACES",
   lintel as "--lintel BEARING,ROWS",
+  bands as "--band ROW",
   out as "-o --out FILE"
 }
 
 type Side = Int where 3 <= it <= max_length, "has to be from 3 to 1,000,000,000"
+type Row = Int where 1 <= it <= max_length, "has to be from 1 to the wall's height"
 
 type Door { opening: Opening }
 type Window { opening: Opening }
@@ -97,7 +100,12 @@ fn main() -> u8 {
     })
   }
 
-  laid = Plan(garden_wall, options.bond, options.diamond - 1)
+  if options.bands.first_where(row => row > options.height) is some(row) {
+    return report_error(2, "--band {row} is above the wall's top row, which is {options.height}")
+  }
+
+  bands = Set.of(options.bands.map(row => row - 1))
+  laid = Plan(garden_wall, options.bond, options.diamond - 1, bands)
   (name, output) = if options.rows {
     ("list", listing.write(laid))
   } else {

@@ -14,12 +14,13 @@ pub type Plan {
   pub readonly wall: Wall,
   pub readonly bond: Bond,
   pub readonly lattice: Lattice,
+  pub readonly bands: Set<Int>,  // the rows of dark headers, from 0 at the bottom
   pub readonly complete_diamonds: Size,
   pub readonly rows: List<List<Brick>>,  // from the bottom up
 }
   claim @rows.size == @wall.height
   claim every y, row in @rows { fills_exactly(row, @wall, y) }
-  claim every y, row in @rows { places_dark_headers(row, @wall, @lattice, false, y) }
+  claim every y, row in @rows { places_dark_headers(row, @wall, @lattice, @bands.has(y), y) }
   claim every y, row in @rows { cuts_only_at_edges(row, @wall, y) }
   claim every row in @rows { closers_only_by_dark(row) }
   claim every y, row in @rows { adds_no_joint(row, @wall, @bond, @lattice, y) }
@@ -40,36 +41,60 @@ pub type Plan {
   claim is_best_centered(@wall, @lattice)
   claim if @complete_diamonds == 0 { has_middle_diamond(@wall, @lattice) }
 
-pub fn Plan.new(take wall: Wall, take bond: Bond, radius: Radius) -> Plan {
+pub fn Plan.new(
+  take wall: Wall,
+  take bond: Bond,
+  radius: Radius,
+  take bands: Set<Int> = Set(),
+) -> Plan {
   claim result.wall == old wall and result.bond == old bond and result.lattice.radius == radius
+  claim result.bands == old bands
   claim best_shift(old wall, radius) returns _
   claim result.lattice == best_shift(old wall, radius).lattice
   claim every y, row in result.rows {
-    is_laid_in_turn(row, result.wall, result.bond, result.lattice, false, y, result.wall.width)
+    is_laid_in_turn(
+      row,
+      result.wall,
+      result.bond,
+      result.lattice,
+      result.bands.has(y),
+      y,
+      result.wall.width,
+    )
   }
 
   choice = best_shift(wall, radius)
   var laid = List<List<Brick>>()
-  for y in 0..wall.height { laid.push(lay_row(wall, bond, choice.lattice, false, y)) }
+  for y in 0..wall.height {
+    laid.push(lay_row(wall, bond, choice.lattice, bands.has(y), y))
+  }
 
   Plan {
     wall,
     bond,
     lattice: choice.lattice,
+    bands,
     complete_diamonds: choice.complete_diamonds,
     rows: laid,
   }
 }
 
 // Two spellings of one bond lay the very same bricks, on every wall.
-pub proof fn spellings_lay_the_same_bricks(wall: Wall, first: Bond, second: Bond, radius: Radius) {
+pub proof fn spellings_lay_the_same_bricks(
+  wall: Wall,
+  first: Bond,
+  second: Bond,
+  radius: Radius,
+  bands: Set<Int>,
+) {
   require first.is_spelling_of(second)
-  claim if Plan.new(wall, first, radius) returns laid
-      and Plan.new(wall, second, radius) returns other {
+  claim if Plan.new(wall, first, radius, bands) returns laid
+      and Plan.new(wall, second, radius, bands) returns other {
     laid.rows == other.rows
   }
 
-  if Plan.new(wall, first, radius) returns laid and Plan.new(wall, second, radius) returns other {
+  if Plan.new(wall, first, radius, bands) returns laid
+      and Plan.new(wall, second, radius, bands) returns other {
     prove every y in 0..wall.height { laid.rows[y] == other.rows[y] } by {
       spellings_lay_the_same_row(
         laid.rows[y],
@@ -78,7 +103,7 @@ pub proof fn spellings_lay_the_same_bricks(wall: Wall, first: Bond, second: Bond
         first,
         second,
         laid.lattice,
-        false,
+        bands.has(y),
         y,
       )
     }
