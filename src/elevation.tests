@@ -19,7 +19,7 @@ fn words(line: Str) -> Text {
 }
 
 test "the picture has each brick of the plan, and counts what it shows" (sample: WallSample) {
-  laid = Plan(sample.wall(), bond.flemish, 3)
+  laid = Plan(sample.wall(), bond.flemish, 3, sample.bands())
   svg = draw(laid)
 
   var drawn = List.filled(laid.wall.height, List<Brick>()), counts = List.filled(Kind.all.size, 0)
@@ -62,7 +62,7 @@ fn Shape.is_lintel(self) -> Bool { @attribute("class") == "lintel" }
 fn Shape.is_brick(self) -> Bool { @attribute("class") != "" and not @is_lintel() }
 
 test "each brick is at its place on the page, with the wall upright" (sample: WallSample) {
-  laid = Plan(sample.wall(), bond.flemish, 3)
+  laid = Plan(sample.wall(), bond.flemish, 3, sample.bands())
   var expected = List<(Text, Area)>()
   for y, row in laid.rows {
     for brick in row {
@@ -269,6 +269,19 @@ test "the caption gives the borders that the wall has" {
   expect drawn.area.holds(caption.painted())
   expect caption.words
     == "Wall 30 by 9 quarter bricks, bond LS, diamonds of 4 headers a side, {ending}"
+}
+
+test "a band adds nothing to the caption or the table" {
+  wall = Wall(30, 9, [])
+  plain = page_of(wall).shapes.filter(shape => not shape.is_brick())
+  banded = read_page(draw(Plan(wall, bond.flemish, 3, Set.of([4])))).shapes
+    .filter(shape => not shape.is_brick())
+  expect banded.size == plain.size
+
+  // Only the counts may differ.
+  for at, shape in plain {
+    if shape.words.to_int() is none { expect banded[at].words == shape.words }
+  }
 }
 
 test "lintels are counted below the bricks' total, narrowest first" {

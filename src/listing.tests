@@ -55,7 +55,7 @@ fn pieces_in(line: Str, y: Int, wall_width: Int) -> List<Piece> {
 }
 
 test "the list and the picture show the same wall" (sample: WallSample) {
-  laid = Plan(sample.wall(), bond.flemish, 3)
+  laid = Plan(sample.wall(), bond.flemish, 3, sample.bands())
   shapes = read_page(elevation.draw(laid)).shapes
   var drawn = List<Piece>()
   for shape in shapes.filter(shape => shape.attribute("class") != "") {

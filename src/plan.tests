@@ -14,7 +14,7 @@ table SampleBond | letters: Str {
 }
 
 fn plan_for(sample: WallSample, pattern: SampleBond, radius: Radius) -> Plan {
-  Plan(sample.wall(), Bond.read(pattern.letters) else panic("not a bond"), radius)
+  Plan(sample.wall(), Bond.read(pattern.letters) else panic("not a bond"), radius, sample.bands())
 }
 
 fn Plan.has_joint(self, x: Int, y: Int) -> Bool {
@@ -66,6 +66,17 @@ test "a closer is between an edge and a dark header, or is a whole pier" (
   }
 }
 
+// The model: a band carries on from the lattice's headers in its row, and takes a pier that's 2
+// wide.
+fn Plan.is_in_band(self, x: Int, y: Int) -> Bool {
+  if not @bands.has(y) { return false }
+
+  var next = x
+  while not @lattice.has_header(next, y) { next += 1 }
+  (next - x) % 2 == 0
+    or [-1, 0, 1, 2].map(by => @wall.is_solid(x + by, y)) == [false, true, true, false]
+}
+
 test "no dark header enters a border, and the lattice misses no other that has room" (
   sample: WallSample,
   pattern: SampleBond,
@@ -74,8 +85,27 @@ test "no dark header enters a border, and the lattice misses no other that has r
   laid = plan_for(sample, pattern, radius)
   for y in 0..laid.wall.height {
     for x in 0..laid.wall.width {
-      expect laid.has_dark(x, y)
-        == (laid.lattice.has_header(x, y) and has_room_for_dark(laid.wall, x, y))
+      is_wanted = laid.lattice.has_header(x, y) or laid.is_in_band(x, y)
+      expect laid.has_dark(x, y) == (is_wanted and has_room_for_dark(laid.wall, x, y))
+    }
+  }
+}
+
+test "a band changes no other row, no shift and no diamond" (
+  sample: WallSample,
+  pattern: SampleBond,
+  radius: SmallRadius,
+) {
+  banded = plan_for(sample, pattern, radius)
+  plain = Plan(banded.wall, banded.bond, radius)
+  expect banded.lattice == plain.lattice and banded.complete_diamonds == plain.complete_diamonds
+  for y, row in banded.rows {
+    if not banded.bands.has(y) or row.all(brick => brick.kind != :dark_header) {
+      expect row == plain.rows[y]
+    }
+
+    for x in 0..banded.wall.width {
+      if plain.lattice.has_header(x, y) { expect banded.has_dark(x, y) == plain.has_dark(x, y) }
     }
   }
 }
@@ -93,7 +123,7 @@ test "bricks meet a lintel exactly as they would a window in its place" (
   })
 
   glazed = Wall(built.width, built.height, built.openings + windows, built.borders)
-  expect Plan(glazed, laid.bond, radius).rows == laid.rows
+  expect Plan(glazed, laid.bond, radius, laid.bands).rows == laid.rows
 }
 
 test "the diamonds that are reported can be found in the bricks" (
@@ -101,7 +131,8 @@ test "the diamonds that are reported can be found in the bricks" (
   pattern: SampleBond,
   radius: SmallRadius,
 ) {
-  laid = plan_for(sample, pattern, radius)
+  // Bands that touch could make an outline that's no part of the lattice.
+  laid = plan_for(WallSample { ..sample, band_rows: [none; 4] }, pattern, radius)
   var found = 0
   for y in 0..laid.wall.height {
     for x in 0..laid.wall.width {
@@ -161,8 +192,8 @@ test "two spellings of one bond lay the same bricks" (
   spellings: [RowSpelling; 12],
   radius: Radius,
 ) {
-  expect Plan(sample.wall(), respelled(pattern, times, spellings), radius).rows
-    == Plan(sample.wall(), bond_of(pattern), radius).rows
+  expect Plan(sample.wall(), respelled(pattern, times, spellings), radius, sample.bands()).rows
+    == Plan(sample.wall(), bond_of(pattern), radius, sample.bands()).rows
 }
 
 fn repeat_of(faces: Faces) -> Text {
@@ -221,7 +252,7 @@ test "joints leave the bond only by a dark header, an edge or a corner that's br
   pattern: BondRows,
   radius: SmallRadius,
 ) {
-  laid = Plan(sample.wall(), bond_of(pattern), radius)
+  laid = Plan(sample.wall(), bond_of(pattern), radius, sample.bands())
   for y in 0..laid.wall.height {
     wanted = joints_of(pattern, y, laid.lattice.rising % 2, laid.wall.width)
     for x in 1..laid.wall.width {
@@ -243,7 +274,7 @@ test "a corner is bridged, unless a dark header, an edge or a second corner is i
   pattern: BondRows,
   radius: SmallRadius,
 ) {
-  laid = Plan(sample.wall(), bond_of(pattern), radius)
+  laid = Plan(sample.wall(), bond_of(pattern), radius, sample.bands())
   for y in 0..laid.wall.height {
     for x in 1..laid.wall.width {
       if laid.has_corner(x, y) and laid.has_joint(x, y) {

@@ -14,6 +14,7 @@ pub data WallSample {
   openings: [OpeningSample?; 4],
   borders: BordersSample?,
   lintels: LintelSample?,
+  band_rows: [u8?; 4],
 }
 
 // Returns any depth below the limit, but mostly a shallow one, which leaves room for diamonds.
@@ -61,6 +62,11 @@ pub fn WallSample.wall(self) -> Wall {
   }
 
   Wall(width, height, built.openings, @borders?.borders(built) else Borders {}, lintel_size)
+}
+
+pub fn WallSample.bands(self) -> Set<Int> {
+  height = @wall().height
+  Set.of(@band_rows.filter_map(slot => slot.map(y => Int(y) % height)))
 }
 
 // A step may be diagonal.
