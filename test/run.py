@@ -47,7 +47,7 @@ def read_rows(lines, width):
     return pieces
 
 
-def check(width, height, openings, bond, side, plinth=0, top=0, margin=0, lintel=None):
+def check(width, height, openings, bond, side, plinth=0, top=0, margin=0, lintel=None, bands=()):
     """Each opening is (left, bottom, width, height). Returns the number of complete diamonds."""
     command = [os.environ["PROGRAM"], f"--width={width}", f"--height={height}", f"--bond={bond}"]
     for x, y, w, h in openings:
@@ -56,6 +56,8 @@ def check(width, height, openings, bond, side, plinth=0, top=0, margin=0, lintel
     if lintel:
         bearing, rows = lintel
         command.append(f"--lintel={bearing},{rows}")
+    plain_command = command
+    command = command + [f"--band={row}" for row in bands]
     subprocess.run(command + ["-o", "wall.svg"], check=True, timeout=60)
 
     root = ElementTree.parse("wall.svg").getroot()
@@ -99,6 +101,8 @@ def check(width, height, openings, bond, side, plinth=0, top=0, margin=0, lintel
     room -= set(squares([(x - 1, y, w + 1, h) for x, y, w, h in openings + lintels], margin))
     dark = {(x, y) for kind, x, y, _ in bricks if kind == "dark_header"}
     assert dark <= room, "a dark header is in a border"
+    pairs = ({(x, row - 1), (x + 1, row - 1)} for row in bands for x in range(width))
+    assert all(pair & dark for pair in pairs if pair <= room), "a band is broken"
 
     drawn = len(centers(dark))
     possible = centers(room)
@@ -120,12 +124,19 @@ def check(width, height, openings, bond, side, plinth=0, top=0, margin=0, lintel
     assert read_rows(lines, width) == sorted(bricks + stone, key=lambda piece: (piece[2], piece[1]))
     assert heading == next(root.iter(SVG + "text")).text, heading
     assert total.split() == ["total:"] + [f"{counts[kind]}{key}" for key, (kind, _) in KINDS.items()]
+
+    if bands:
+        plain = subprocess.check_output(plain_command + ["--rows"], text=True, timeout=60)
+        for row, (line, before) in enumerate(zip([heading] + lines, plain.splitlines())):
+            assert row in bands or line == before, line
     return drawn
 
 
 house = [(52, 0, 18, 32), (14, 16, 18, 15), (90, 16, 18, 15)]
 assert check(122, 43, house, "LS", 7) == 24
 assert check(122, 43, house, "LS", 7, plinth=4, top=2, margin=2, lintel=(2, 2)) == 6
+assert check(122, 43, house, "LS", 7, bands=(43, 1, 16, 17, 33)) == 24
+assert check(122, 43, house, "LS", 7, 4, 2, 2, lintel=(2, 2), bands=(4, 5, 16, 33, 42)) == 6
 assert check(90, 25, [(12, 0, 14, 18), (60, 12, 10, 8)], "L/S", 5) == 31
 assert check(9, 5, [(0, 0, 9, 5)], "L", 1_000) == 0
 
@@ -139,6 +150,7 @@ check(1_000, 500, [], "LS", 7)
 check(500_000, 1, [], "LSLS", 7)
 check(1, 500_000, [], "LS/SL", 7)
 check(1_000, 500, [(100, 0, 300, 200), (500, 50, 400, 150)], "LS", 7, 9, 4, 3, lintel=(50, 20))
+check(1_000, 500, [(101, 0, 300, 200)], "LS", 7, bands=range(5, 501, 5))
 
 # One that's given in millimeters is refused, and leaves the last picture as it was.
 before = Path("wall.svg").read_bytes()
