@@ -150,7 +150,11 @@ check(1_000, 500, [], "LS", 7)
 check(500_000, 1, [], "LSLS", 7)
 check(1, 500_000, [], "LS/SL", 7)
 check(1_000, 500, [(100, 0, 300, 200), (500, 50, 400, 150)], "LS", 7, 9, 4, 3, lintel=(50, 20))
-check(1_000, 500, [(101, 0, 300, 200)], "LS", 7, bands=range(5, 501, 5))
+
+# One that's all bands, in which every other row has a closer at each end.
+command = [os.environ["PROGRAM"], "--width=1000", "--height=500", "--rows"]
+command += [f"--band={row}" for row in range(1, 501)]
+assert subprocess.check_output(command, timeout=60).endswith(b"total: 0L 0S 0T 500Q 249750D\n")
 
 # One that's given in millimeters is refused, and leaves the last picture as it was.
 before = Path("wall.svg").read_bytes()
