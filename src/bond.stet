@@ -95,6 +95,17 @@ pub spec fn Bond.is_spelling_of(self, other: Bond) -> Bool {
   spell_one_bond(@name.parts('/'), other.name.parts('/'))
 }
 
+pub proof fn is_own_spelling(bond: Bond) {
+  claim bond.is_spelling_of(bond)
+
+  // Only an empty row doesn't run like itself.
+  spec rows = bond.name.parts('/')
+  prove every y in 0..rows.size { rows[y].size > 0 } by {
+    prove is_repeat_of(bond.repeats[y], laid_row(rows, y))
+    keeps_letters(rows, y)
+  }
+}
+
 // Whether the bond's letters put a joint at x in row y.
 pub spec fn Bond.asks_for_joint(self, x: Int, y: Int) -> Bool {
   claim if result { (x + y) % 2 == 0 }

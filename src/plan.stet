@@ -1,5 +1,5 @@
 // A whole wall, laid brick by brick.
-import ./bond { Bond }
+import ./bond { Bond, is_own_spelling }
 import ./lattice { Lattice, Radius }
 import ./lintels { lintels_fill_what_bricks_leave, no_brick_is_needed_on_an_opening }
 import ./rows {
@@ -107,6 +107,55 @@ pub proof fn spellings_lay_the_same_bricks(
         y,
       )
     }
+  }
+}
+
+// Whatever the bands, the lattice and its diamonds are the same, and so is each row that's a band
+// in both plans or in neither.
+pub proof fn bands_change_only_their_rows(
+  wall: Wall,
+  bond: Bond,
+  radius: Radius,
+  first: Set<Int>,
+  second: Set<Int>,
+) {
+  claim if Plan.new(wall, bond, radius, first) returns laid
+      and Plan.new(wall, bond, radius, second) returns other {
+    laid.lattice == other.lattice
+      and laid.complete_diamonds == other.complete_diamonds
+      and every y in 0..wall.height {
+        if first.has(y) == second.has(y) { laid.rows[y] == other.rows[y] }
+      }
+  }
+
+  if Plan.new(wall, bond, radius, first) returns laid
+      and Plan.new(wall, bond, radius, second) returns other {
+    is_own_spelling(bond)
+    prove every y in 0..wall.height {
+      if first.has(y) == second.has(y) { laid.rows[y] == other.rows[y] }
+    } by {
+      spellings_lay_the_same_row(
+        laid.rows[y],
+        other.rows[y],
+        wall,
+        bond,
+        bond,
+        laid.lattice,
+        first.has(y),
+        y,
+      )
+    }
+  }
+}
+
+// A band has no red in it, except in a border, or for one unit beside a border or an edge.
+pub proof fn band_is_unbroken(plan: Plan, x: Int, y: Int) {
+  require plan.bands.has(y),
+    plan.wall.may_be_dark(x - 1, y),
+    plan.wall.may_be_dark(x, y),
+    plan.wall.may_be_dark(x + 1, y)
+  claim any brick in plan.rows[y] {
+    brick.kind == :dark_header and brick.left <= x < brick.left + 2
   }
 }
 
