@@ -100,10 +100,7 @@ pub proof fn is_own_spelling(bond: Bond) {
 
   // Only an empty row doesn't run like itself.
   spec rows = bond.name.parts('/')
-  prove every y in 0..rows.size { rows[y].size > 0 } by {
-    prove is_repeat_of(bond.repeats[y], laid_row(rows, y))
-    keeps_letters(rows, y)
-  }
+  prove every y in 0..rows.size { rows[y].size > 0 }
 }
 
 // Whether the bond's letters put a joint at x in row y.
