@@ -23,6 +23,7 @@ wide, a short one (a header) is 2, and a row is 1 high.
 | `--plinth N`, `--top N` | Keep dark headers out of the bottom N rows and the top N rows. Both are 0 by default, and they have to leave a row between them |
 | `--margin N` | Keeps dark headers out of the N units at each end of the wall, and on all four sides of each opening and lintel. It's 0 by default |
 | `--lintel BEARING,ROWS` | Puts a stone lintel on each opening, ROWS high and reaching BEARING units past each side. Both are at least 1 |
+| `--band ROW` | Lays that row as dark headers. Rows are numbered as in the list, from 1 to the wall's height. Repeat it for more |
 | `--rows` | Lists the rows as text, in place of the picture |
 | `-o FILE` | Saves the picture or the list in place of printing it |
 
@@ -42,6 +43,11 @@ door wholly under a fanlight. Lintels that start in the same row, and overlap or
 A lintel may not leave the wall, or overlap an opening or a lintel that starts in another row. The
 picture counts lintels by size, apart from the bricks.
 
+A band stops at an opening or a lintel, and goes on beyond it, as in `7D (6) 7D`. Its headers are
+counted with the lattice's, and it changes no other row and no diamond. To keep its joints off its
+neighbors', it may begin or end with a red quarter, as in `Q 12D Q`. The borders stay plain: a band
+stops short of a margin, and one in the plinth or the top border has no effect.
+
 The list has the picture's heading, a line for each row from 1 at the bottom, and the totals:
 
     8: T 2S D L [18] S D (6) S
@@ -51,8 +57,9 @@ A row reads from left to right. `L` is a stretcher, `S` a red header, `T` a thre
 quarter and `D` a dark header, and `2S` is two red headers side by side. `[18]` is a lintel 18 wide,
 which is given in each of its rows, and `(6)` is a gap 6 wide.
 
-It exits with 2 for bad input, such as a wall that's too large, openings that overlap or leave it, or
-a lintel that doesn't fit, and with 1 if the picture or the list can't be written.
+It exits with 2 for bad input, such as a wall that's too large, openings that overlap or leave it, a
+lintel that doesn't fit, or a band that isn't one of its rows, and with 1 if the picture or the list
+can't be written.
 
 ## What's proved
 Of what it's given (src/wall.stet, src/lintels.stet, src/bond.stet and src/spelling.stet):
@@ -67,8 +74,10 @@ Of what it's given (src/wall.stet, src/lintels.stet, src/bond.stet and src/spell
   along.
 
 For every wall that it lays (the claims are in src/plan.stet and src/proofs/lintels.stet):
-- It's laid for the wall, the bond and the diamond size that it was given.
+- It's laid for the wall, the bond, the diamond size and the bands that it was given.
 - Any other spelling of its bond lays the very same bricks.
+- A band changes no brick in any other row, doesn't move the lattice, and doesn't change the number
+  of complete diamonds.
 - Bricks and lintels together fill every row exactly, with no gap, no overlap and nothing in an
   opening.
 - With lintels, no brick sits directly on an opening, and each lintel's ends rest on its whole
@@ -77,8 +86,11 @@ For every wall that it lays (the claims are in src/plan.stet and src/proofs/lint
 And of its bricks, to which a lintel counts as an opening:
 - Wherever two bricks meet, no two meet at the same place in the row above or below. The side of an
   opening doesn't count as a joint.
-- Dark bricks are whole headers, in just those places on the lattice that have room for one with
-  neither half in a border.
+- Dark bricks are whole headers, in just those places on the lattice or in a band that have room for
+  one with neither half in a border. A band's places are those in step with the lattice's headers,
+  and any pier that's 2 wide.
+- A band has no red in it, except in a border, or for one unit beside a border, an opening or an end
+  of the wall.
 - A cut brick always touches an opening or an end of the wall. One that's cut to a quarter has
   either a dark header or another edge on its other side.
 - The bricks follow the bond, which slides one unit to the right if the lattice needs that. A joint
@@ -99,6 +111,8 @@ written. They cover the runs that finish. Overflow and indexes are checked at ru
 ## What's only tested
 - Reading the options and passing them on, the messages and the exit codes, and that a refusal
   leaves the `-o` file alone.
+- That a band outside the wall is refused, and that one with no room for a dark header leaves its
+  row as it was.
 - The picture and its counts. The tests read the SVG of generated walls back into shapes on the page,
   and check the place of each brick, lintel, door, window and ruler mark, that nothing else covers
   the wall, the colors and the table, and that each text fits on the page in a wide font. They don't
@@ -109,5 +123,5 @@ written. They cover the runs that finish. Overflow and indexes are checked at ru
 - That the best centered shift is also the nearest to being symmetric, as a mirror shows it.
 
 test/run.py runs the built program, on the largest walls among others. From the SVG alone, it checks
-the rows, the joints, the dark and cut bricks, the borders, the lintels, the number of diamonds and
-the counts again, and then compares the list with it.
+the rows, the joints, the dark and cut bricks, the borders, the lintels, the bands, the number of
+diamonds and the counts again, and then compares the list with it.
