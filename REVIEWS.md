@@ -1,0 +1,38 @@
+# Reviews
+
+## 2027-01-08, after `--band`
+No bug found.
+
+### What was tried
+- 12,000 random command lines, against a brute-force model written for this review. They had touching
+  and stacked openings, narrow piers, borders, lintels and bands. 3,316 were rightly refused. On the
+  other 8,684, these were all right: the rows, the joints, the cuts, the lintels, the number of
+  diamonds, the choice among ties, the bands, and a respelling of the bond. The list, the SVG and its
+  table agreed.
+- The 23 given cases, and a look at README's first wall with borders, lintels and three bands.
+- Odd values, such as `--band` with 0, -1, 3.0, `3,4`, nothing or 20 digits, other options at
+  1,000,000,000, a bond that isn't UTF-8, a wall of 1 by 1, and one that's all door. None panicked.
+- `-o` through links, and to a pipe, a folder and a missing folder, and printing to a full device. A
+  failed write exits with 1, and a refusal leaves the file alone.
+- The largest walls. They take 0.3 s or less, even with 50,000 bands or a bond of 120,000 letters.
+  With 100 windows one takes 0.6 s, with 1,000 it takes 4 s, and with 10,000, which no real wall has,
+  21 s.
+
+### For the owner to decide
+README.md or NOTES.md gives each of these, so none is a bug. Add `--rows` to see them.
+
+1. **Should a sill band run on under a window that has a margin?** The ticket names sill height as a
+   usual place for a band, and has it stop only at an opening or a lintel. But the earlier ticket
+   lets no dark header into a border, and that rule wins.
+   `--width 34 --height 14 --diamond 4 --window 14,5,6,4 --margin 2 --band 5` gives
+   `5: T 4D S L S L 4D T`, which is red for 12 units in the middle of a row with no opening.
+2. **Should a band that lays nothing get a warning?**
+   `--width 26 --height 14 --diamond 5 --plinth 3 --band 3` gives `3: L S L S L S L 2S`, and exits
+   with 0 without a word. A builder who wants a band just above the plinth, and is one row out, gets
+   counts to order by that have no band in them. The top border does the same.
+3. **Should a band end in a quarter?** `--width 26 --height 9 --diamond 5 --band 2` turns
+   `2: T 2D 2S 2D L 2D T` into `2: Q 12D Q`. That adds two of the closers that the earlier ticket
+   calls weak, where `T 10D T` would keep the joints apart too.
+4. **Should a wall that can't stand get a warning?**
+   `--width 26 --height 12 --diamond 3 --window 0,5,26,2` lays five rows on nothing at all, and exits
+   with 0 without a word.
