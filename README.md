@@ -75,30 +75,30 @@ Of what it's given (src/wall.stet, src/lintels.stet, src/bond.stet and src/spell
 
 For every wall that it lays (the claims are in src/plan.stet and src/proofs/lintels.stet):
 - It's laid for the wall, the bond, the diamond size and the bands that it was given.
-- Any other spelling of its bond lays the very same bricks.
+- Any other spelling of its bond, by the two rules above, lays the very same bricks.
 - A band changes no brick in any other row, doesn't move the lattice, and doesn't change the number
   of complete diamonds.
 - Bricks and lintels together fill every row exactly, with no gap, no overlap and nothing in an
   opening.
-- With lintels, no brick sits directly on an opening, and each lintel's ends rest on its whole
-  bearing of brick or stone.
+- With lintels, no brick sits directly on an opening, and each end of a lintel has BEARING units of
+  brick or stone directly under it. Lintels that are joined count as one, so the wall between their
+  openings may be narrower than that. Nothing checks that the wall would stand.
 
-And of its bricks, to which a lintel counts as an opening:
-- Wherever two bricks meet, no two meet at the same place in the row above or below. The side of an
-  opening doesn't count as a joint.
-- Dark bricks are whole headers, in just those places on the lattice or in a band that have room for
-  one with neither half in a border. A band's places are those in step with the lattice's headers,
-  and any pier that's 2 wide.
-- A band has no red in it, except in a border, or for one unit beside a border, an opening or an end
-  of the wall.
-- A cut brick always touches an opening or an end of the wall. One that's cut to a quarter has
-  either a dark header or another edge on its other side.
-- The bricks follow the bond, which slides one unit to the right if the lattice needs that. A joint
-  is only added beside a dark header, a cut brick, or a stretcher that bridges the corner of an
-  opening. One is only left out where such a brick lies across it, or where one brick makes a whole
-  pier.
-- A joint only falls just above or below an opening's corner if it's beside a dark header, a cut
-  brick, or a stretcher that bridges another corner.
+And of its bricks. Here a lintel counts as an opening. An edge is an end of the wall or the side of
+an opening, and a pier is the part of a row between two edges.
+- No vertical joint stands directly on another. A joint is where two bricks meet, so an edge isn't
+  one.
+- Every dark brick is a whole header on the lattice or in a band, with neither half in a border.
+  Every place on the lattice that has room for such a header gets one.
+- A band has no red in it, except in a border, or for one unit beside a border or an edge. Its
+  headers are in step with the lattice's in that row, except on a pier that's 2 wide.
+- A cut brick always touches an edge. One that's cut to a quarter has either a dark header or
+  another edge on its other side.
+- The bricks follow the bond, which slides one unit to the right if the lattice needs that. The bond
+  gives way to three kinds of brick: a dark header, a cut brick, and a stretcher that bridges the
+  corner of an opening. A joint is only added beside one of those. It's only left out where one of
+  those lies across it, or where one brick makes a whole pier.
+- A joint only falls just above or below an opening's corner if it's beside one of those three.
 - The count of complete diamonds, which are clear of the borders, is right, and no other shift of the
   lattice has more.
 - No shift with as many is nearer to being centered. If no diamond can be complete, one is at the
@@ -106,7 +106,7 @@ And of its bricks, to which a lintel counts as an opening:
   the top border.
 
 These proofs start after the options have been read, and stop before the picture or the list is
-written. They cover the runs that finish. Overflow and indexes are checked at run time.
+written. They cover the runs that finish, and don't rule out a crash.
 
 ## What's only tested
 - Reading the options and passing them on, the messages and the exit codes, and that a refusal
