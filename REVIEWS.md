@@ -36,3 +36,43 @@ README.md or NOTES.md gives each of these, so none is a bug. Add `--rows` to see
 4. **Should a wall that can't stand get a warning?**
    `--width 26 --height 12 --diamond 3 --window 0,5,26,2` lays five rows on nothing at all, and exits
    with 0 without a word.
+
+## 2027-01-08, a second look
+No bug found.
+
+### What was tried
+- 4,000 random command lines, on walls of up to 240 by 70, against builds of earlier commits: half
+  from before `--band`, and half from before the borders. All agreed, byte for byte.
+- The same walls with two bands, with their options shuffled, and with each opening cut into two
+  that touch. Neither changed the list or the exit code.
+- 286 pictures in an XML parser and in Chromium, with a wall 100,004 high and bonds of 400 letters
+  among them. No text that was measured left the page or overlapped another. Four were looked at,
+  with a fanlight, a joined lintel, slits and a window inside a diamond.
+- 2,683 walls with a band. Each joint at an opening's corner had one of the reasons in NOTES.md, and
+  the warning came just when no diamond was complete.
+- 540 walls with a door in the middle. The lattice was lopsided on 226, and each time it had more
+  complete diamonds than any symmetric shift, as SPEC.md asks.
+- Eleven bonds, such as English garden wall, common and monk, read row by row.
+- `-o` with four runs at once, killed at 100 moments, and stopped by a limit on a file's size. The
+  file was always the old one or a whole new one, with nothing left beside it. It keeps its
+  permissions, and `-o /dev/stdout >> FILE` appends. Odd names, and looping and dangling links.
+- Slips such as `--band 2 3`, `--band --plinth 1`, `-o --rows`, `-o -` and `--width 1,000`. Each is
+  refused with 2.
+
+### For the owner to decide
+These follow on from the four above, and none is a bug. Add `--rows` to see them.
+
+5. **Should a second `--lintel` be refused?** The last one wins without a word, as it does for
+   `--bond`, `--width` and `-o`, and neither README.md nor NOTES.md says so. A builder might give one
+   after each opening:
+   `--width 40 --height 14 --diamond 4 --door 6,10,8 --lintel 4,2 --window 26,4,6,4 --lintel 1,1`
+   gives the door a lintel of 12 by 1, where 18 by 2 was meant.
+6. **Should a joined lintel need its bearing between the openings too?** README.md names this gap.
+   `--width 40 --height 12 --diamond 3 --window 6,3,12,4 --window 19,3,12,4 --lintel 4,1` rests the
+   middle of a lintel 33 wide on a stack of four quarters, `(12) Q (12)`, with no warning.
+7. **Should README.md say that a margin has to be 2 to keep the weak quarters away?** Its first wall
+   has 36 with no margin, and none with `--margin 2`. With `--margin 1` it still has 29, though it
+   drops from 24 diamonds to 15.
+8. **Should the bond slide left where that fits better?** It only slides right.
+   `--width 35 --height 12 --diamond 5 --bond L --plinth 3` lays its plain rows as `T S 7L S` and
+   `S 7L S T`. That's two headers a row in a bond of stretchers, where `T 8L` and `8L T` would do.
