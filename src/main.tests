@@ -191,6 +191,73 @@ test "a bad opening, bond, diamond, border or lintel is refused by its option's 
   })
 }
 
+test "a second lintel, margin or width is refused, even if the first is bad or the same"
+    with scenarios {
+  with_tool(() => {
+    expect refusal(
+      "--width 40 --height 14 --diamond 4 --door 6,10,8 --lintel 4,2 --window 26,4,6,4 --lintel 1,1 --rows"
+    ) == "diamonds: --lintel was given twice (see --help)"
+    expect refusal("--width 26 --height 9 --diamond 4 --margin 2 --margin 2")
+      == "diamonds: --margin was given twice (see --help)"
+    expect refusal("--width abc --width 26 --height 9 --diamond 4 --rows")
+      == "diamonds: --width was given twice (see --help)"
+  })
+}
+
+test "any option that takes one value is refused if it's repeated, before the wall is"
+    with scenarios {
+  (again, option) = each(
+    ("--width 30", "--width"),
+    ("--height=8", "--height"),
+    ("--bond LS", "--bond"),
+    ("--diamond 3 --diamond 4", "--diamond"),
+    ("--plinth 0", "--plinth"),
+    ("--top x", "--top"),
+    ("--margin 1", "--margin"),
+    ("--lintel 1,1", "--lintel"),
+    ("-o new.svg", "--out"),
+    ("--out new.svg", "--out"),
+    ("--out=old.svg", "--out"),
+  )
+
+  with_tool(() => {
+    write_file("old.svg", "an earlier wall")
+    once = "--width 26 --height 9 --bond LS --diamond 4 --plinth 0 --top 1 --margin 2 --lintel 2,1 -o old.svg"
+    for fault in ["", "--door 20,9,1", "--band 10"] {
+      for arguments in ["{fault} {once} {again}", "{again} {once} {fault}"] {
+        stderr = "diamonds: {option} was given twice (see --help)\n"
+        expect run_command(arguments) == CommandResult { exit_code: 2, stderr }
+        expect read_file("new.svg") is none and read_file("old.svg") == "an earlier wall"
+      }
+    }
+  })
+}
+
+test "doors, windows, bands and --rows may be repeated" with scenarios {
+  with_tool(() => {
+    stdout = """
+      7 complete diamonds
+      1: L (4) T 5L T (4) L
+      2: 2S (4) S T (4) T S T (4) T S (4) 2S
+      3: L (4) T S (4) S 2D S (4) S T (4) L
+      4: S 3L S L D L S 3L S
+      5: T 2S L S L S 2D S L S L 2S T
+      6: 2S 2D S 2D S 2D S 2D S 2D S 2D 2S
+      7: T 18D T
+      8: 2S 2D S 2D S 2D S 2D S 2D S 2D 2S
+      9: T D S 2D S 2D S 2D S 2D S 2D S D T
+      10: S D L D L D L D L D L D L D S
+      11: T D S 2D S 2D S 2D S 2D S 2D S D T
+      12: 2S 2D S 2D S 2D S 2D S 2D S 2D 2S
+      13: T S D L D L D L D L D L D S T
+      total: 32L 66S 18T 0Q 96D\n
+      """
+    expect run_command(
+      "--width 42 --height 13 --bond LS --diamond 4 --door 4,4,3 --door 34,4,3 --window 13,1,4,2 --window 25,1,4,2 --margin 2 --band 7 --band 7 --rows --rows"
+    ) == CommandResult { stdout }
+  })
+}
+
 test "a picture that can't be saved is an error" with scenarios {
   with_tool(() => {
     outcome = run_command("--width 20 --height 20 -o missing/wall.svg")
