@@ -14,6 +14,7 @@
 8. A wall is refused for its size just when its width times its height is over 500,000. A refusal prints no picture or list, and neither creates nor changes the `-o` file.
 9. With `--lintel`, no brick sits directly on an opening, and each lintel's ends rest on BEARING units of brick or stone.
 10. A band changes no brick in any other row, and changes neither the lattice's shift nor the number of complete diamonds.
+11. No value that's given to an option is dropped for another without a word.
 
 ## Other rules
 - A height is a count of rows: a brick is 4 long, 2 wide and 1 high.
@@ -35,4 +36,5 @@
 - The caption gives only the borders that aren't 0. Lintels are counted below the bricks' total, narrowest first, and joined ones count as one.
 - The list's heading is the picture's, to the letter. Its other numbers have no commas, and it gives a gap at a row's end like any other.
 - The counts are of pieces in the face of the wall, with nothing for waste or for a second leaf.
+- An option that's wrongly repeated is refused before any value or the wall is looked at. The message calls `-o` by its long name, `--out`.
 - No number may be over 1,000,000,000, so that nothing overflows. One that is gets its option's own message, and not the one about a wall's size. A wall that's too large is refused before its openings are looked at. Then come the borders, the lintels, and last a band that's above the wall.

@@ -22,10 +22,13 @@ wide, a short one (a header) is 2, and a row is 1 high.
 | `--diamond N` | Dark headers along each side of a diamond: 3 or more, and 7 by default. It comes out 2N wide and 2N − 1 high |
 | `--plinth N`, `--top N` | Keep dark headers out of the bottom N rows and the top N rows. Both are 0 by default, and they have to leave a row between them |
 | `--margin N` | Keeps dark headers out of the N units at each end of the wall, and on all four sides of each opening and lintel. It's 0 by default |
-| `--lintel BEARING,ROWS` | Puts a stone lintel on each opening, ROWS high and reaching BEARING units past each side. Both are at least 1 |
+| `--lintel BEARING,ROWS` | Puts a stone lintel on each opening, ROWS high and reaching BEARING units past each side. Both are at least 1. One `--lintel` serves every opening, so they can't have different sizes |
 | `--band ROW` | Lays that row as dark headers. Rows are numbered as in the list, from 1 to the wall's height. Repeat it for more |
 | `--rows` | Lists the rows as text, in place of the picture |
-| `-o FILE` | Saves the picture or the list in place of printing it |
+| `-o FILE`, `--out FILE` | Saves the picture or the list in place of printing it |
+
+Only `--door`, `--window`, `--band` and `--rows` may be repeated. Any other option is refused if it's
+given more than once, even with the same value, and `-o` and `--out` are one option.
 
 A bond is laid the same however it's spelled, though the caption gives it as it was written, in
 capitals:
@@ -57,9 +60,9 @@ A row reads from left to right. `L` is a stretcher, `S` a red header, `T` a thre
 quarter and `D` a dark header, and `2S` is two red headers side by side. `[18]` is a lintel 18 wide,
 which is given in each of its rows, and `(6)` is a gap 6 wide.
 
-It exits with 2 for bad input, such as a wall that's too large, openings that overlap or leave it, a
-lintel that doesn't fit, or a band that isn't one of its rows, and with 1 if the picture or the list
-can't be written.
+It exits with 2 for bad input, such as a second `--lintel`, a wall that's too large, openings that
+overlap or leave it, a lintel that doesn't fit, or a band that isn't one of its rows, and with 1 if
+the picture or the list can't be written.
 
 ## What's proved
 Of what it's given (src/wall.stet, src/lintels.stet, src/bond.stet and src/spelling.stet):
@@ -109,8 +112,8 @@ These proofs start after the options have been read, and stop before the picture
 written. They cover the runs that finish, and don't rule out a crash.
 
 ## What's only tested
-- Reading the options and passing them on, the messages and the exit codes, and that a refusal
-  leaves the `-o` file alone.
+- Reading the options, refusing one that's repeated and passing them on, the messages and the exit
+  codes, and that a refusal leaves the `-o` file alone.
 - That a band outside the wall is refused, and that one with no room for a dark header leaves its
   row as it was.
 - The picture and its counts. The tests read the SVG of generated walls back into shapes on the page,

@@ -85,7 +85,7 @@ fn report_error(exit_code: u8, message: Str) -> u8 {
 }
 
 fn main() -> u8 {
-  options = cli.read<Options>("diamonds") catch e { return cli.report(e) }
+  options = cli.read<Options>("diamonds", reject_repeats: true) catch e { return cli.report(e) }
   openings = options.doors.map(door => door.opening) + options.windows.map(window => window.opening)
   borders = Borders { plinth: options.plinth, top: options.top, margin: options.margin }
   garden_wall = Wall(options.width, options.height, openings, borders, options.lintel) catch e {
