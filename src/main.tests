@@ -1,5 +1,6 @@
 // These tests run the real main on a simulated machine.
 import server/scenarios { CommandResult, read_file, run_command, write_file }
+import ./samples { WallSample }
 
 fn with_tool(scene: fn()) { scenarios.run(main, autostart: false, scene) }
 
@@ -738,6 +739,41 @@ test "a band's warning comes after the one that no diamond is complete" with sce
     expect run_command(
       "--width 22 --height 9 --bond LS --diamond 5 --plinth 3 --top 1 --margin 2 --band 9 --rows"
     ) == CommandResult { stdout, stderr }
+  })
+}
+
+fn arguments_for(built: Wall) -> Text {
+  Borders { plinth, top, margin } = built.borders
+  var arguments = "--width {built.width} --height {built.height}"
+  arguments.add(" --plinth {plinth} --top {top} --margin {margin}")
+  for opening in built.openings { arguments.add(" --{opening.text()}") }
+  if built.lintel_size is some(size) { arguments.add(" --lintel {size.text()}") }
+  arguments
+}
+
+test "each band has a dark header in its row or gets a warning, and never both" (
+  sample: WallSample,
+  picks: [u8?; 8],
+  is_diamond_small: Bool,
+) with scenarios {
+  built = sample.wall()
+  asked = picks.filter_map(pick => pick.map(number => 1 + Int(number) % built.height))
+  var arguments = "{arguments_for(built)} --diamond {if is_diamond_small { 3 } else { 7 }}"
+  with_tool(() => {
+    // Without bands, any warning is the one that no diamond is complete.
+    var stderr = run_command(arguments).stderr
+    for row in asked { arguments.add(" --band {row}") }
+    list = run_command("{arguments} --rows").stdout.lines()
+    for row in 1..=built.height {
+      if asked.has(row) and not list[row].contains("D") {
+        stderr.add("diamonds: --band {row} has no room for a dark header\n")
+      }
+    }
+
+    for out in ["", "--rows", "-o wall.svg", "--rows -o rows.txt"] {
+      outcome = run_command("{arguments} {out}")
+      expect outcome.exit_code == 0 and outcome.stderr == stderr
+    }
   })
 }
 
