@@ -15,6 +15,7 @@
 9. With `--lintel`, no brick sits directly on an opening, and each lintel's ends rest on BEARING units of brick or stone.
 10. A band changes no brick in any other row, and changes neither the lattice's shift nor the number of complete diamonds.
 11. No value that's given to an option is dropped for another without a word.
+12. Each band that's asked for either has a dark header in its row or gets a warning, and never both.
 
 ## Other rules
 - A height is a count of rows: a brick is 4 long, 2 wide and 1 high.
@@ -29,7 +30,7 @@
 - Openings may touch each other and the wall's edges. Whether the wall would stand is left to the builder.
 - A border is red brick, laid like the rest, and its bond slides with the rest. A margin that leaves no room for any dark header isn't refused.
 - A band's headers fall in step with the lattice's, by rules 2 and 3, so a band may begin or end with a red closer, as in `Q 12D Q`. A pier that's 2 wide has no joint, so it takes a dark header whether it's in step or not.
-- A band with no room for any dark header, as in the plinth, changes nothing, and gets no refusal or warning.
+- A band with no room for any dark header, as in the plinth, changes nothing, and is warned of but not refused. So is one whose only room is out of step with the lattice.
 - Bricks meet a lintel exactly as they would a window in its place.
 - An opening that's wholly under several others gets no lintel. One that's only partly under another gets a lintel that overlaps it, and so is refused.
 - Lintels are checked before they're joined, so a refusal names an opening whose own lintel is at fault.

@@ -49,7 +49,16 @@ picture counts lintels by size, apart from the bricks.
 A band stops at an opening or a lintel, and goes on beyond it, as in `7D (6) 7D`. Its headers are
 counted with the lattice's, and it changes no other row and no diamond. To keep its joints off its
 neighbors', it may begin or end with a red quarter, as in `Q 12D Q`. The borders stay plain: a band
-stops short of a margin, and one in the plinth or the top border has no effect.
+stops short of a margin, and one in the plinth or the top border lays nothing.
+
+If a band's row ends up with no dark header at all, for whatever reason, it gets a warning on standard
+error:
+
+    diamonds: --band 3 has no room for a dark header
+
+There's one line for each such row, lowest first, after any warning that no diamond is complete. The
+picture or the list is still written, and the exit code is 0. A run that's refused, or can't write,
+gives only its error.
 
 The list has the picture's heading, a line for each row from 1 at the bottom, and the totals:
 
@@ -81,6 +90,8 @@ For every wall that it lays (the claims are in src/plan.stet and src/proofs/lint
 - Any other spelling of its bond, by the two rules above, lays the very same bricks.
 - A band changes no brick in any other row, doesn't move the lattice, and doesn't change the number
   of complete diamonds.
+- The bands that are picked for a warning are just those whose rows have no dark brick, each once
+  and lowest first. Printing the warnings is only tested.
 - Bricks and lintels together fill every row exactly, with no gap, no overlap and nothing in an
   opening.
 - With lintels, no brick sits directly on an opening, and each end of a lintel has BEARING units of
@@ -116,6 +127,8 @@ written. They cover the runs that finish, and don't rule out a crash.
   codes, and that a refusal leaves the `-o` file alone.
 - That a band outside the wall is refused, and that one with no room for a dark header leaves its
   row as it was.
+- The warnings. The tests run the command on generated walls, and expect one for just those bands
+  that have no `D` in the list.
 - The picture and its counts. The tests read the SVG of generated walls back into shapes on the page,
   and check the place of each brick, lintel, door, window and ruler mark, that nothing else covers
   the wall, the colors and the table, and that each text fits on the page in a wide font. They don't

@@ -122,5 +122,9 @@ fn main() -> u8 {
     )
   }
 
+  for y in laid.empty_bands() {
+    io.print_error("diamonds: --band {y + 1} has no room for a dark header")
+  }
+
   0
 }

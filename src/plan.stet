@@ -184,6 +184,25 @@ pub fn Plan.count(self, kind: Kind) -> Int {
   @rows.sum(row => row.count(brick => brick.kind == kind))
 }
 
+// The bands whose rows have no dark header, lowest first.
+pub fn Plan.empty_bands(self) -> List<Int> {
+  claim every y: Int {
+    result.has(y)
+      == (0 <= y < @wall.height
+        and @bands.has(y)
+        and every brick in @rows[y] { brick.kind.color != "dark" })
+  }
+
+  claim every at in 1..result.size { result[at - 1] < result[at] }
+
+  var empty = List<Int>()
+  for y, row in @rows {
+    if @bands.has(y) and not row.any(brick => brick.kind == :dark_header) { empty.push(y) }
+  }
+
+  empty
+}
+
 pub fn Plan.heading(self) -> Text {
   @complete_diamonds.with_noun("complete diamond", "complete diamonds")
 }

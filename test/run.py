@@ -156,6 +156,15 @@ command = [os.environ["PROGRAM"], "--width=1000", "--height=500", "--rows"]
 command += [f"--band={row}" for row in range(1, 501)]
 assert subprocess.check_output(command, timeout=60).endswith(b"total: 0L 0S 0T 500Q 249750D\n")
 
+# One that's nearly all plinth, with thousands of bands given from the top down, none of them laid.
+rows = range(1, 20_000)
+command = [os.environ["PROGRAM"], "--width=25", "--height=20000", "--plinth=19999", "--rows"]
+plain = subprocess.run(command, capture_output=True, text=True, check=True, timeout=60)
+command += [f"--band={row}" for row in reversed(rows)]
+banded = subprocess.run(command, capture_output=True, text=True, check=True, timeout=60)
+warnings = "".join(f"diamonds: --band {row} has no room for a dark header\n" for row in rows)
+assert (banded.stdout, banded.stderr) == (plain.stdout, plain.stderr + warnings)
+
 # One that's given in millimeters is refused, and leaves the last picture as it was.
 before = Path("wall.svg").read_bytes()
 for out in ("wall.svg", "new.svg"):
