@@ -41,6 +41,11 @@ capitals:
 The plinth, the top and the margin are borders of plain red brick. A diamond that loses a header to a
 border or a lintel isn't complete, and the lattice is shifted with that in mind.
 
+A brick that's cut to a quarter is weak. A margin of 2 or more leaves no quarter, at a band's ends
+too, except for a pier that's one unit wide. But a margin may cost diamonds. The first wall above has
+36 quarters and 24 diamonds. `--margin 1` leaves 29 quarters and 15 diamonds, and `--margin 2` leaves
+no quarter and 12 diamonds.
+
 An opening with no wall directly above any of it gets no lintel, as when it reaches the top, or is a
 door wholly under a fanlight. Lintels that start in the same row, and overlap or touch, become one.
 A lintel may not leave the wall, or overlap an opening or a lintel that starts in another row. The
@@ -48,8 +53,9 @@ picture counts lintels by size, apart from the bricks.
 
 A band stops at an opening or a lintel, and goes on beyond it, as in `7D (6) 7D`. Its headers are
 counted with the lattice's, and it changes no other row and no diamond. To keep its joints off its
-neighbors', it may begin or end with a red quarter, as in `Q 12D Q`. The borders stay plain: a band
-stops short of a margin, and one in the plinth or the top border lays nothing.
+neighbors', it may begin or end with a red quarter, as in `Q 12D Q`, if the margin is under 2. The
+borders stay plain: a band stops short of a margin, even under a window, and one in the plinth or the
+top border lays nothing.
 
 If a band's row ends up with no dark header at all, for whatever reason, it gets a warning on standard
 error:
@@ -108,6 +114,7 @@ an opening, and a pier is the part of a row between two edges.
   headers are in step with the lattice's in that row, except on a pier that's 2 wide.
 - A cut brick always touches an edge. One that's cut to a quarter has either a dark header or
   another edge on its other side.
+- With a margin of 2 or more, the only quarters are piers that are one unit wide.
 - The bricks follow the bond, which slides one unit to the right if the lattice needs that. The bond
   gives way to three kinds of brick: a dark header, a cut brick, and a stretcher that bridges the
   corner of an opening. A joint is only added beside one of those. It's only left out where one of

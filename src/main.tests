@@ -486,6 +486,18 @@ test "with borders and lintels, the README's first wall has 6 diamonds and no cl
   })
 }
 
+test "on that wall, a margin of 1 costs diamonds, and it takes 2 to be rid of the closers"
+    with scenarios {
+  (margin, diamonds, closers) = each((0, 24, 36), (1, 15, 29), (2, 12, 0))
+  with_tool(() => {
+    list = run_command(
+      "--width 122 --height 43 --door 52,18,32 --window 14,16,18,15 --window 90,16,18,15 --margin {margin} --rows"
+    ).stdout
+    expect list.starts_with("{diamonds} complete diamonds\n")
+    expect list.lines()[44].contains(" {closers}Q ")
+  })
+}
+
 test "a lintel that doesn't fit is refused by its opening, and no file is changed" with scenarios {
   (arguments, message) = each(
     ("--window 14,3,6,5 --lintel 3,1", "overlaps window 14,3,6,5"),

@@ -159,6 +159,16 @@ pub proof fn band_is_unbroken(plan: Plan, x: Int, y: Int) {
   }
 }
 
+// With a margin of 2 or more, a brick is only cut to a quarter for a pier that's one unit wide.
+pub proof fn wide_margin_leaves_no_closer(plan: Plan, brick: Brick, y: Int) {
+  require plan.wall.borders.margin >= 2,
+    0 <= y < plan.rows.size,
+    plan.rows[y].has(brick),
+    brick.kind.width == 1
+  claim not plan.wall.needs_brick(brick.left - 1, y)
+    and not plan.wall.needs_brick(brick.left + 1, y)
+}
+
 // Each square of a row that's outside the openings is in just one brick or lintel, and no other
 // square is in any.
 pub proof fn bricks_and_lintels_fill_exactly(plan: Plan, x: Int, y: Int) {
