@@ -1,7 +1,7 @@
 # Notes
 
 ## Open questions about the spec
-- Should a band run through a border? Its ticket says "along the length of the wall", but doesn't name the borders, so rule 3 stands: a band stops short of a margin, and one in the plinth or the top border stays red.
+None.
 
 ## Rules that must always hold
 1. Bricks and lintels together fill every row exactly: no gap, no overlap, and nothing in an opening or past the wall's end.
@@ -19,7 +19,7 @@
 
 ## Other rules
 - A height is a count of rows: a brick is 4 long, 2 wide and 1 high.
-- Every shift of the lattice fits, and the bond gives way to it: the bond slides by a quarter brick if it must, and a stretcher in a dark header's way becomes two headers.
+- Every shift of the lattice fits, and the bond gives way to it: the bond slides by a quarter brick if it must, and only to the right, and a stretcher in a dark header's way becomes two headers.
 - A diamond is complete when every header of its outline is there, so a small window that's wholly inside the outline, with its lintel and its margin, doesn't spoil it. Losing a header to a border or a lintel does. "The most complete diamonds" are the greatest number of them.
 - Of shifts with equally many complete diamonds, the one that's nearest to being symmetric about the wall's middle wins. That's the distance to the nearest column of diamonds plus the distance to the nearest row of them. If that ties too, any of them may win.
 - The wall's middle is halfway between its ends, and halfway between the plinth and the top border.
@@ -27,9 +27,9 @@
 - The bond starts at the wall's left end and runs on behind the openings. Every other row is moved along by about half its shortest repeat, and always by an odd number, so even a bond of only stretchers laps by a quarter.
 - Cut bricks are three quarters long, and drawn paler. A one-quarter closer is only used between an edge and a dark header, or for a pier that's one unit wide.
 - Where a stretcher and a header would both do, the row takes the one that bridges the corner of an opening. A dark header, a nearby edge or a second corner can still put a joint in line with the opening's side. A stretcher isn't split for a corner that can't be bridged.
-- Openings may touch each other and the wall's edges. Whether the wall would stand is left to the builder.
+- Openings may touch each other and the wall's edges. Whether the wall would stand, on a narrow pier under a joined lintel too, is left to the builder.
 - A border is red brick, laid like the rest, and its bond slides with the rest. A margin that leaves no room for any dark header isn't refused.
-- A band's headers fall in step with the lattice's, by rules 2 and 3, so a band may begin or end with a red closer, as in `Q 12D Q`. A pier that's 2 wide has no joint, so it takes a dark header whether it's in step or not.
+- A band's headers fall in step with the lattice's, by rules 2 and 3, so with a margin under 2 a band may begin or end with a red closer, as in `Q 12D Q`. A pier that's 2 wide has no joint, so it takes a dark header whether it's in step or not.
 - A band with no room for any dark header, as in the plinth, changes nothing, and is warned of but not refused. So is one whose only room is out of step with the lattice.
 - Bricks meet a lintel exactly as they would a window in its place.
 - An opening that's wholly under several others gets no lintel. One that's only partly under another gets a lintel that overlaps it, and so is refused.

@@ -1,5 +1,9 @@
 # Reviews
 
+The owner has settled questions 1 to 8 below. A band that lays nothing now gets a warning (2), a
+second `--lintel` is refused (5), and README.md says which margin leaves no quarter (7). On the rest,
+the program stays as it is.
+
 ## 2027-01-08, after `--band`
 No bug found.
 
