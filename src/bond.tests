@@ -1,6 +1,8 @@
+import ./samples { bond_named }
+
 // Draws the joints of the bond's lowest rows, from the bottom up.
 fn joints(name: Str, rows: Size) -> List<Text> {
-  bond = Bond.read(name) else panic("not a bond")
+  bond = bond_named(name)
   List.filled_by(
     rows,
     y => List.filled_by(13, x => if bond.has_joint(x, y) { "|" } else { "." }).join(""),

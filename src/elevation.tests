@@ -2,7 +2,7 @@ import ./bond
 import ./lattice { Radius }
 import ./lintels { LintelSize }
 import ./page { Area, Page, Shape, read_page }
-import ./samples { WallSample }
+import ./samples { WallSample, bond_named }
 import ./wall { Borders }
 
 fn attribute(line: Str, name: Str) -> Str {
@@ -127,18 +127,19 @@ test "the page grows to hold a wall that's longer or higher than the generated o
   expect drawn.shapes.all(shape => drawn.area.holds(shape.painted()))
 }
 
-// A row of a bond, as a run of long faces and then a run of short ones.
-data BondRow { long: Run, short: Run } where long + short > 0
+// A bond whose name may be long enough to widen the page. Each row is a run of long faces and then
+// a run of short ones.
+type LongPattern = List<LongRow> where 1 <= it.size <= 12
+data LongRow { long: Run, short: Run } where long + short > 0
 type Run = Int where 0 <= it <= 40
-type BondRows = List<BondRow> where 1 <= it.size <= 12
 
 test "every text is on the page and clear of the others, whatever the bond and the diamond" (
   sample: WallSample,
-  pattern: BondRows,
+  pattern: LongPattern,
   radius: Radius,
 ) {
   name = pattern.map(row => "L".repeat(row.long) + "S".repeat(row.short)).join("/")
-  laid = Plan(sample.wall(), bond.Bond.read(name) else panic("not a bond"), radius)
+  laid = Plan(sample.wall(), bond_named(name), radius)
   drawn = read_page(draw(laid))
   texts = drawn.shapes.filter(shape => shape.form == :label).map(label => label.painted())
   for at, text in texts {
@@ -149,7 +150,7 @@ test "every text is on the page and clear of the others, whatever the bond and t
 
 test "the page holds the caption of a narrow wall with a long bond" {
   // In DejaVu Serif, a browser ends this caption 829 pixels from the left.
-  long_bond = bond.Bond.read("LS/LS/LLS/LLS/LLLS/LLLS/LLS/LLS/LS/LS") else panic("not a bond")
+  long_bond = bond_named("LS/LS/LLS/LLS/LLLS/LLLS/LLS/LLS/LS/LS")
   expect read_page(draw(Plan(Wall(44, 15, []), long_bond, 6))).area.right >= 829.0
 }
 
@@ -244,7 +245,7 @@ test "each line of the table counts the bricks that look like its sample" (sampl
 test "a door is green and a window is blue, under a caption that describes the wall" {
   door = Opening { kind: :door, left: 2, bottom: 0, width: 4, height: 6 }
   window = Opening { kind: :window, left: 8, bottom: 0, width: 3, height: 2 }
-  english = bond.Bond.read("l/s") else panic("not a bond")
+  english = bond_named("l/s")
   shapes = read_page(draw(Plan(Wall(30, 9, [door, window]), english, 3))).shapes
 
   panels = shapes.filter(shape => shape.form == :rect and shape.group_title != "")

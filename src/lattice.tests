@@ -1,6 +1,4 @@
-fn window(left: wall.Position, bottom: wall.Position, width: wall.Length) -> wall.Opening {
-  wall.Opening { kind: :window, left, bottom, width, height: 1 }
-}
+import ./samples { window }
 
 test "the lattice's lines surround the center that it was given" {
   lattice = Lattice.around(Point { x: 3, y: 3 }, 3)
@@ -31,12 +29,12 @@ test "a diamond is complete in a wall of just its size, and in none smaller" {
 test "a window spoils a diamond only if it takes part of a dark header" {
   center = Point { x: 3, y: 3 }
   expect is_complete(
-    Wall(8, 7, [each(window(2, 3, 4), window(0, 0, 3), window(5, 6, 3))]),
+    Wall(8, 7, [each(window(2, 3, 4, 1), window(0, 0, 3, 1), window(5, 6, 3, 1))]),
     center,
     3,
   )
   expect not is_complete(
-    Wall(8, 7, [each(window(1, 3, 1), window(2, 3, 5), window(4, 6, 3))]),
+    Wall(8, 7, [each(window(1, 3, 1, 1), window(2, 3, 5, 1), window(4, 6, 3, 1))]),
     center,
     3,
   )
@@ -44,7 +42,7 @@ test "a window spoils a diamond only if it takes part of a dark header" {
 
 test "a window inside a diamond spoils it once its margin reaches the outline" {
   center = Point { x: 10, y: 10 }
-  inside = window(10, 10, 2)
+  inside = window(10, 10, 2, 1)
   expect is_complete(Wall(22, 21, [inside], Borders { margin: 2 }), center, 6)
   expect not is_complete(Wall(22, 21, [inside], Borders { margin: 3 }), center, 6)
 }

@@ -1,8 +1,4 @@
-import ./wall { Position, Wall }
-
-fn window(left: Position, bottom: Position, width: Length, height: Length) -> Opening {
-  Opening { kind: :window, left, bottom, width, height }
-}
+import ./samples { window }
 
 // Returns the left end, the bottom and the width of each lintel, in a wall of 30 by 10.
 fn lintels_on(openings: [Opening], bearing: Length = 2, rows: Length = 2) -> List<(Int, Int, Int)> {

@@ -2,7 +2,7 @@ import ./bond
 import ./elevation
 import ./lintels { LintelSize }
 import ./page { read_page }
-import ./samples { WallSample }
+import ./samples { WallSample, bond_named }
 import ./wall { Opening, Wall }
 
 // These are written out here, so that a slip in Kind's own columns can't change both the list and
@@ -86,7 +86,7 @@ test "a gap is given at either end of a row, or as the whole of it" {
 }
 
 test "a large count has no comma" {
-  stretchers = bond.Bond.read("L") else panic("not a bond")
+  stretchers = bond_named("L")
   expect write(Plan(Wall(4_000, 1, []), stretchers, 9_999))
     == "0 complete diamonds\n1: 1000L\ntotal: 1000L 0S 0T 0Q 0D\n"
 }

@@ -1,6 +1,6 @@
 // These tests run the real main on a simulated machine.
 import server/scenarios { CommandResult, read_file, run_command, write_file }
-import ./samples { WallSample }
+import ./samples { WallSample, bond_named }
 
 fn with_tool(scene: fn()) { scenarios.run(main, autostart: false, scene) }
 
@@ -15,7 +15,7 @@ test "the picture is printed, or else saved" with scenarios {
     arguments = "--width 30 --height 9 --door 2,4,6 --window 8,5,3,2 --bond l/s --diamond 4"
     door = Opening { kind: :door, left: 2, bottom: 0, width: 4, height: 6 }
     window = Opening { kind: :window, left: 8, bottom: 5, width: 3, height: 2 }
-    english = Bond.read("L/S") else panic("not a bond")
+    english = bond_named("L/S")
     expected = elevation.draw(Plan(Wall(30, 9, [door, window]), english, 3))
 
     expect run_command(arguments) == CommandResult { stdout: expected }

@@ -1,8 +1,6 @@
 import ./rect { Rect }
-import ./samples { WallSample, has_room_for_dark }
+import ./samples { SmallRadius, WallSample, bond_named, has_room_for_dark }
 import ./wall { Opening }
-
-type SmallRadius = Int where 2 <= it <= 6
 
 table SampleBond | letters: Str {
   flemish        | "LS"
@@ -14,7 +12,7 @@ table SampleBond | letters: Str {
 }
 
 fn plan_for(sample: WallSample, pattern: SampleBond, radius: Radius) -> Plan {
-  Plan(sample.wall(), Bond.read(pattern.letters) else panic("not a bond"), radius, sample.bands())
+  Plan(sample.wall(), bond_named(pattern.letters), radius, sample.bands())
 }
 
 fn Plan.has_joint(self, x: Int, y: Int) -> Bool {
@@ -159,7 +157,7 @@ fn letters_of(faces: Faces) -> Text {
 }
 
 fn bond_of(pattern: BondRows) -> Bond {
-  Bond.read(pattern.map(faces => letters_of(faces)).join("/")) else panic("not a bond")
+  bond_named(pattern.map(faces => letters_of(faces)).join("/"))
 }
 
 // How to write a row anew: so many times over, and begun at this face if it may be.
@@ -182,7 +180,7 @@ fn respelled(pattern: BondRows, times: Copies, spellings: [RowSpelling; 12]) -> 
     names.push(row.repeat(spelling.copies))
   }
 
-  Bond.read(names.join("/")) else panic("not a bond")
+  bond_named(names.join("/"))
 }
 
 test "two spellings of one bond lay the same bricks" (

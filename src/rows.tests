@@ -1,4 +1,5 @@
 import ./lattice { Point }
+import ./samples { bond_named }
 import ./wall { Borders, Opening }
 
 // Lattices whose lines miss the bottom rows of a short wall, with row 0's lap even and odd.
@@ -7,7 +8,7 @@ const odd_lap = Lattice { radius: 50, rising: 51, falling: 51 }
 
 // Writes a row with one letter for each brick: L, S, D for dark, or the width of a cut one.
 fn spell(wall: Wall, bond_name: Str, lattice: Lattice, y: Int, is_band: Bool = false) -> Text {
-  pattern = Bond.read(bond_name) else panic("not a bond")
+  pattern = bond_named(bond_name)
   var letters = ""
   for brick in lay_row(wall, pattern, lattice, is_band, y) {
     letters.add(match brick.kind {

@@ -1,13 +1,24 @@
-// Small walls for generated tests. They're crowded, so that narrow piers and openings that touch
-// are common.
+// Bonds, openings and walls for the tests to share.
+import ./bond { Bond }
 import ./lintels { LintelSize }
 import ./rect { Rect }
-import ./wall { Borders, Opening, Wall }
+import ./wall { Borders, Length, Opening, Position, Wall }
+
+pub fn bond_named(name: Str) -> Bond { Bond.read(name) else panic("not a bond") }
+
+pub fn window(left: Position, bottom: Position, width: Length, height: Length) -> Opening {
+  Opening { kind: :window, left, bottom, width, height }
+}
+
+// Diamonds this small can be complete on a WallSample.
+pub type SmallRadius = Int where 2 <= it <= 6
 
 pub data OpeningSample { left: u8, bottom: u8, width: u8, height: u8, may_be_door: Bool }
 pub data BordersSample { plinth: u8, top: u8, margin: u8 }
 pub data LintelSample { bearing: u8, rows: u8 }
 
+// A small wall for generated tests. It's crowded, so that narrow piers and openings that touch are
+// common.
 pub data WallSample {
   width: u8,
   height: u8,

@@ -1,7 +1,5 @@
-import ./samples { WallSample, has_room_for_dark }
+import ./samples { SmallRadius, WallSample, has_room_for_dark }
 import ./wall { Borders, Opening }
-
-type SmallRadius = Int where 2 <= it <= 6
 
 // The model: tries every header of every diamond, in a lattice that has a center at (x, y).
 fn count_slowly(wall: Wall, radius: Int, x: Int, y: Int) -> Int {

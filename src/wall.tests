@@ -1,8 +1,6 @@
-const door = Opening { kind: :door, left: 2, bottom: 0, width: 3, height: 2 }
+import ./samples { window }
 
-fn window(left: Position, bottom: Position, width: Length, height: Length) -> Opening {
-  Opening { kind: :window, left, bottom, width, height }
-}
+const door = Opening { kind: :door, left: 2, bottom: 0, width: 3, height: 2 }
 
 test "a wall is solid everywhere but in its openings" {
   wall = Wall(8, 3, [door, window(6, 1, 1, 1)])
