@@ -5,37 +5,21 @@ import ./page { Area, Page, Shape, read_page }
 import ./samples { WallSample, bond_named }
 import ./wall { Borders }
 
-fn attribute(line: Str, name: Str) -> Str {
-  (_, some(rest)) = line.cut_text(" {name}=") else panic("no such attribute")
-  rest[1..].cut(rest[0]).0
-}
-
-// Returns the text of a line, without its markup.
-fn words(line: Str) -> Text {
-  line.split('<')
-    .filter_map(piece => piece.cut('>').1)
-    .filter(text => not text.is_empty())
-    .join(" ")
-}
-
 test "the picture has each brick of the plan, and counts what it shows" (sample: WallSample) {
   laid = Plan(sample.wall(), bond.flemish, 3, sample.bands())
-  svg = draw(laid)
+  picture = read_page(draw(laid))
 
   var drawn = List.filled(laid.wall.height, List<Brick>()), counts = List.filled(Kind.all.size, 0)
-  for line in svg.lines() {
-    if not line.starts_with("<rect class=") or attribute(line, "class") == "lintel" { continue }
-    kind = Kind.from_name(attribute(line, "class")) else panic("not a kind")
-    left = attribute(line, "x").to_int() else panic("not a number")
-    y = attribute(line, "y").to_int() else panic("not a number")
-    expect attribute(line, "width") == "{kind.width}"
-    expect (attribute(line, "fill") < "#4") == (kind == :dark_header)
-    drawn[y].push(Brick { left, kind })
+  for shape in picture.bricks() {
+    kind = Kind.from_name(shape.attribute("class")) else panic("not a kind")
+    expect shape.attribute("width") == "{kind.width}"
+    expect (shape.attribute("fill") < "#4") == (kind == :dark_header)
+    drawn[shape.int_attribute("y")].push(Brick { left: shape.int_attribute("x"), kind })
     counts[Int(kind)] += 1
   }
 
   expect drawn == laid.rows
-  texts = svg.lines().map(line => words(line))
+  texts = picture.text_lines()
   for kind in Kind.all {
     expect texts.has("{kind.color} {kind.cut} {counts[Int(kind)]}")
   }
@@ -58,9 +42,6 @@ fn area_of(wall: Wall, left: Int, bottom: Int, width: Int, height: Int) -> Area 
 
 fn face_of(wall: Wall) -> Area { area_of(wall, 0, 0, wall.width, wall.height) }
 
-fn Shape.is_lintel(self) -> Bool { @attribute("class") == "lintel" }
-fn Shape.is_brick(self) -> Bool { @attribute("class") != "" and not @is_lintel() }
-
 test "each brick is at its place on the page, with the wall upright" (sample: WallSample) {
   laid = Plan(sample.wall(), bond.flemish, 3, sample.bands())
   var expected = List<(Text, Area)>()
@@ -70,7 +51,7 @@ test "each brick is at its place on the page, with the wall upright" (sample: Wa
     }
   }
 
-  bricks = read_page(draw(laid)).shapes.filter(shape => shape.is_brick())
+  bricks = read_page(draw(laid)).bricks()
   expect bricks.map(shape => (shape.attribute("class"), shape.area)) == expected
 
   // The mortar shows every joint, and hides little of a brick.
@@ -79,14 +60,14 @@ test "each brick is at its place on the page, with the wall upright" (sample: Wa
 
 test "each lintel is one stone at its place on the page, and is counted" (sample: WallSample) {
   wall = sample.wall()
-  svg = draw(Plan(wall, bond.flemish, 3))
-  stones = read_page(svg).shapes.filter(shape => shape.is_lintel())
+  picture = page_of(wall)
+  stones = picture.shapes.filter(shape => shape.is_lintel())
   expect stones.map(shape => shape.area) == wall.lintels.map(
     lintel => area_of(wall, lintel.left, lintel.bottom, lintel.width, lintel.height)
   )
   expect stones.all(shape => shape.color() == "gray")
 
-  texts = svg.lines().map(line => words(line))
+  texts = picture.text_lines()
   for lintel in wall.lintels {
     count = wall.lintels.count(other => other.width == lintel.width)
     expect texts.has("stone lintel {lintel.width} by {lintel.height} {count}")
@@ -141,7 +122,7 @@ test "every text is on the page and clear of the others, whatever the bond and t
   name = pattern.map(row => "L".repeat(row.long) + "S".repeat(row.short)).join("/")
   laid = Plan(sample.wall(), bond_named(name), radius)
   drawn = read_page(draw(laid))
-  texts = drawn.shapes.filter(shape => shape.form == :label).map(label => label.painted())
+  texts = drawn.labels().map(label => label.painted())
   for at, text in texts {
     expect drawn.area.holds(text)
     expect not texts[..at].any(earlier => earlier.overlaps(text))
@@ -266,7 +247,7 @@ test "the caption gives the borders that the wall has" {
   )
 
   drawn = page_of(Wall(30, 9, [], borders))
-  caption = drawn.shapes.filter(shape => shape.form == :label)[1]
+  caption = drawn.labels()[1]
   expect drawn.area.holds(caption.painted())
   expect caption.words
     == "Wall 30 by 9 quarter bricks, bond LS, diamonds of 4 headers a side, {ending}"
@@ -295,8 +276,7 @@ test "lintels are counted below the bricks' total, narrowest first" {
   })
 
   wall = Wall(40, 5, doors, lintel_size: LintelSize { bearing: 1, rows: 3 })
-  texts = draw(Plan(wall, bond.flemish, 3)).lines().map(line => words(line))
-  [total, narrow, wide] = texts.filter(text => text != "").last_items(3) else panic("no table")
+  [total, narrow, wide] = page_of(wall).text_lines().last_items(3) else panic("no table")
   expect total.starts_with("all pieces ")
   expect narrow == "stone lintel 4 by 3 1" and wide == "stone lintel 10 by 3 3"
 }

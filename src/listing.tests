@@ -3,17 +3,8 @@ import ./elevation
 import ./lintels { LintelSize }
 import ./page { read_page }
 import ./samples { WallSample, bond_named }
+import ./symbols { Symbol }
 import ./wall { Opening, Wall }
-
-// These are written out here, so that a slip in Kind's own columns can't change both the list and
-// what's expected of it. Each case has the name of its class in the picture.
-table Symbol    | letter: Str | width: Int {
-  stretcher     | "L"         | 4
-  header        | "S"         | 2
-  three_quarter | "T"         | 3
-  closer        | "Q"         | 1
-  dark_header   | "D"         | 2
-}
 
 fn number(text: Str) -> Int { text.to_int() else panic("not a number") }
 
@@ -59,8 +50,8 @@ test "the list and the picture show the same wall" (sample: WallSample) {
   shapes = read_page(elevation.draw(laid)).shapes
   var drawn = List<Piece>()
   for shape in shapes.filter(shape => shape.attribute("class") != "") {
-    (x, width) = (number(shape.attribute("x")), number(shape.attribute("width")))
-    (bottom, height) = (number(shape.attribute("y")), number(shape.attribute("height")))
+    (x, width) = (shape.int_attribute("x"), shape.int_attribute("width"))
+    (bottom, height) = (shape.int_attribute("y"), shape.int_attribute("height"))
     for y in bottom..bottom + height { drawn.push((y, x, width, shape.attribute("class"))) }
   }
 

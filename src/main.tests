@@ -1,6 +1,8 @@
 // These tests run the real main on a simulated machine.
 import server/scenarios { CommandResult, read_file, run_command, write_file }
+import ./page { read_page }
 import ./samples { WallSample, bond_named }
+import ./symbols { letter_for }
 
 fn with_tool(scene: fn()) { scenarios.run(main, autostart: false, scene) }
 
@@ -32,18 +34,12 @@ test "the bond is Flemish and a diamond has 7 headers a side, unless others are 
   })
 }
 
-// Writes each row of a picture, from the bottom up, with one letter for each brick: L, S, D for
-// dark, or the width of a cut one.
+// Writes each row of a picture, from the bottom up, with one letter for each brick.
 fn rows_in(svg: Str) -> List<Text> {
-  var rows = Map<Text, Text>()
-  for line in svg.lines() {
-    ["<rect class=", kind, _, _, _, y, _, width, ..] = line.split('\'').list() else continue
-    rows.get_or_insert(y, "").add(match kind {
-      "stretcher" => "L"
-      "header" => "S"
-      "dark_header" => "D"
-      else => width
-    })
+  var rows = Map<Int, Text>()
+  for brick in read_page(svg).bricks() {
+    letter = letter_for(brick.attribute("class"), brick.int_attribute("width"))
+    rows.get_or_insert(brick.int_attribute("y"), "").add(letter)
   }
 
   rows.values()
@@ -54,7 +50,7 @@ test "Flemish bond is laid however it's spelled, under the name that it was give
     name = each("LS", "LSLS", "LS/SL")
     outcome = run_command("--width 26 --height 3 --bond {name} --diamond 20")
     expect outcome.exit_code == 0
-    expect rows_in(outcome.stdout) == ["LSLSLSLSS", "3LSLSLSS3", "LSLSLSLSS"]
+    expect rows_in(outcome.stdout) == ["LSLSLSLSS", "TLSLSLSST", "LSLSLSLSS"]
     expect outcome.stdout.contains(", bond {name}, ")
   })
 }
@@ -67,18 +63,18 @@ test "so is monk bond, around doors and diamonds" with scenarios {
     expect outcome.exit_code == 0
     expect outcome.stdout.contains(", bond {name.upper_ascii()}, ")
     expect rows_in(outcome.stdout) == [
-      "13DSLSSD31",
-      "1SDDSLSDDS1",
-      "11DSDLSDSD11",
-      "1DLDLDSSD1",
+      "QTDSLSSDTQ",
+      "QSDDSLSDDSQ",
+      "QQDSDLSDSDQQ",
+      "QDLDLDSSDQ",
       "SDSDSLDSDLSDSDS",
-      "3DDSLSDDLSSDD3",
+      "TDDSLSDDLSSDDT",
       "LDSSLSDSLLDL",
-      "3DDSLSDDLSSDD3",
+      "TDDSLSDDLSSDDT",
       "SDSDSLDSDLSDSDS",
-      "1DSSDLDLDSSDSSD1",
+      "QDSSDLDLDSSDSSDQ",
       "DSLDSDLSDSDSSSD",
-      "3SLDDSLSDDLS3",
+      "TSLDDSLSDDLST",
       "LLSDSLSSDLSL",
     ]
   })
@@ -89,7 +85,7 @@ test "a row that isn't moved along begins at the face that it's written with" wi
     outcome = run_command("--width 28 --height 5 --bond LS/LS/SL/SL --diamond 20")
     expect outcome.exit_code == 0
     expect rows_in(outcome.stdout)
-      == ["LSLSLSLSL", "3LSLSLSL3", "SLSLSLSLSS", "3SLSLSLSS3", "LSLSLSLSL"]
+      == ["LSLSLSLSL", "TLSLSLSLT", "SLSLSLSLSS", "TSLSLSLSST", "LSLSLSLSL"]
   })
 }
 

@@ -29,6 +29,13 @@ pub data Shape {
 
 pub fn Shape.attribute(self, name: Str) -> Text { @style.get(name) else "" }
 
+pub fn Shape.int_attribute(self, name: Str) -> Int {
+  @attribute(name).to_int() else panic("not a whole number")
+}
+
+pub fn Shape.is_lintel(self) -> Bool { @attribute("class") == "lintel" }
+pub fn Shape.is_brick(self) -> Bool { @attribute("class") != "" and not @is_lintel() }
+
 // In ems, rounded up. The viewer chooses the font, so these are from a wide one, DejaVu Serif.
 fn letter_width(letter: Char) -> F64 {
   match letter {
@@ -60,6 +67,14 @@ pub fn Shape.painted(self) -> Area {
 
 // The shapes are in the order that they're painted.
 pub data Page { area: Area, shapes: List<Shape> }
+
+pub fn Page.bricks(self) -> List<Shape> { @shapes.filter(shape => shape.is_brick()) }
+pub fn Page.labels(self) -> List<Shape> { @shapes.filter(shape => shape.form == :label) }
+
+// Returns the page's text. Labels that follow each other on one baseline make one line.
+pub fn Page.text_lines(self) -> List<Text> {
+  @labels().chunks_by(label => label.area.top).map(line => line.map(label => label.words).join(" "))
+}
 
 // What an element takes from those around it.
 data Context {

@@ -285,7 +285,7 @@ test "a corner is bridged, unless a dark header, an edge or a second corner is i
 }
 
 test "bricks are counted by kind" {
-  // From the bottom up, the rows are SDS, 1DD1, DSD, 1DD1 and SDS.
+  // From the bottom up, the rows are SDS, QDDQ, DSD, QDDQ and SDS.
   laid = Plan(Wall(6, 5, []), bond.flemish, 2)
   expect Kind.all.map(kind => laid.count(kind)) == [0, 5, 0, 4, 8]
 }
