@@ -1,16 +1,10 @@
 // These tests run the real main on a simulated machine.
-import server/scenarios { CommandResult, read_file, run_command, write_file }
+import server/scenarios { CommandResult, read_file, run_command }
 import ./page { read_page }
 import ./samples { WallSample, bond_named }
 import ./symbols { letter_for }
 
-fn with_tool(scene: fn()) { scenarios.run(main, autostart: false, scene) }
-
-fn refusal(arguments: Str) -> Text {
-  outcome = run_command(arguments)
-  expect outcome.exit_code == 2 and outcome.stdout == ""
-  outcome.stderr.lines()[0]
-}
+pub fn with_tool(scene: fn()) { scenarios.run(main, autostart: false, scene) }
 
 test "the picture is printed, or else saved" with scenarios {
   with_tool(() => {
@@ -112,121 +106,10 @@ test "a wall with no room for a diamond is drawn, with a warning" with scenarios
   })
 }
 
-test "the largest numbers that are allowed don't overflow" with scenarios {
+test "the largest diamond that's allowed doesn't overflow" with scenarios {
   with_tool(() => {
     outcome = run_command("--width {each(1, 30)} --height {each(1, 9)} --diamond 1000000000")
     expect outcome.exit_code == 0 and outcome.stdout.contains(">0 complete diamonds<")
-
-    largest = "1000000000,1000000000,1000000000,1000000000"
-    expect refusal("--width 1000 --height 500 --window {largest}")
-      == "diamonds: window {largest} goes past the edge of the wall"
-  })
-}
-
-test "a wall that's too large is refused, and no file is made or changed" with scenarios {
-  with_tool(() => {
-    write_file("old.svg", "an earlier wall")
-    for wall in [
-      "--width 500001 --height 1 --door 10,20,1",
-      "--width 1 --height 500001",
-      "--width 1000 --height 501 --door 0,1000,501",
-      "--width 10000 --height 2000",
-      "--width 1000000000 --height 1000000000",
-      "--width 1000000000 --height 1000000000 --window 1000000000,1000000000,1000000000,1000000000",
-    ] {
-      for out in ["-o wall.svg", "-o old.svg", ""] {
-        message = refusal("{wall} {out}")
-        expect message.contains("500,000") and message.contains("quarter bricks and rows")
-        expect read_file("wall.svg") is none and read_file("old.svg") == "an earlier wall"
-      }
-    }
-  })
-}
-
-test "an opening in the wrong place is named" with scenarios {
-  with_tool(() => {
-    expect refusal("--width 9 --height 9 --door 6,4,5")
-      == "diamonds: door 6,4,5 goes past the edge of the wall"
-    expect refusal("--width 9 --height 9 --door 1,4,5 --window 4,4,2,2")
-      == "diamonds: door 1,4,5 overlaps window 4,4,2,2"
-  })
-}
-
-test "a bad value is refused by its option's name" with scenarios {
-  with_tool(() => {
-    expect refusal("--width 9").contains("--height")
-    expect refusal("--width {each(0, -1, 1_000_000_001)} --height 9").contains("--width")
-  })
-}
-
-test "a bad opening, bond, diamond, border or lintel is refused by its option's name"
-    with scenarios {
-  (option, value) = each(
-    ("--door", "1,2"),
-    ("--door", "1,0,2"),
-    ("--door", "-1,2,2"),
-    ("--window", "1,2,3"),
-    ("--window", "1,2,3,x"),
-    ("--window", "9223372036854775807,1,1,1"),
-    ("--bond", "SH"),
-    ("--diamond", "2"),
-    ("--plinth", "-1"),
-    ("--plinth", "9223372036854775807"),
-    ("--top", "-1"),
-    ("--top", "1.5"),
-    ("--margin", "-1"),
-    ("--margin", "1000000001"),
-    ("--lintel", "2"),
-    ("--lintel", "0,1"),
-    ("--lintel", "1,0"),
-    ("--lintel", "1,1,1"),
-    ("--lintel", "1000000001,1"),
-  )
-
-  with_tool(() => {
-    expect refusal("--width 9 --height 9 {option}={value}").contains(option)
-  })
-}
-
-test "a second lintel, margin or width is refused, even if the first is bad or the same"
-    with scenarios {
-  with_tool(() => {
-    expect refusal(
-      "--width 40 --height 14 --diamond 4 --door 6,10,8 --lintel 4,2 --window 26,4,6,4 --lintel 1,1 --rows"
-    ) == "diamonds: --lintel was given twice (see --help)"
-    expect refusal("--width 26 --height 9 --diamond 4 --margin 2 --margin 2")
-      == "diamonds: --margin was given twice (see --help)"
-    expect refusal("--width abc --width 26 --height 9 --diamond 4 --rows")
-      == "diamonds: --width was given twice (see --help)"
-  })
-}
-
-test "any option that takes one value is refused if it's repeated, before the wall is"
-    with scenarios {
-  (again, option) = each(
-    ("--width 30", "--width"),
-    ("--height=8", "--height"),
-    ("--bond LS", "--bond"),
-    ("--diamond 3 --diamond 4", "--diamond"),
-    ("--plinth 0", "--plinth"),
-    ("--top x", "--top"),
-    ("--margin 1", "--margin"),
-    ("--lintel 1,1", "--lintel"),
-    ("-o new.svg", "--out"),
-    ("--out new.svg", "--out"),
-    ("--out=old.svg", "--out"),
-  )
-
-  with_tool(() => {
-    write_file("old.svg", "an earlier wall")
-    once = "--width 26 --height 9 --bond LS --diamond 4 --plinth 0 --top 1 --margin 2 --lintel 2,1 -o old.svg"
-    for fault in ["", "--door 20,9,1", "--band 10"] {
-      for arguments in ["{fault} {once} {again}", "{again} {once} {fault}"] {
-        stderr = "diamonds: {option} was given twice (see --help)\n"
-        expect run_command(arguments) == CommandResult { exit_code: 2, stderr }
-        expect read_file("new.svg") is none and read_file("old.svg") == "an earlier wall"
-      }
-    }
   })
 }
 
@@ -317,23 +200,6 @@ test "a plinth and a top border are plain" with scenarios {
       """
     expect run_command("--width 26 --height 14 --bond L/S --diamond 4 --plinth 4 --top 1 --rows")
       == CommandResult { stdout }
-  })
-}
-
-test "a plinth and a top border have to leave a row between them" with scenarios {
-  with_tool(() => {
-    wall = "--width 40 --height 12 --bond LS --diamond 7"
-    for borders in [
-      "--plinth 8 --top 4",
-      "--plinth 12",
-      "--top 13",
-      "--plinth 1000000000 --top 1000000000",
-    ] {
-      expect refusal("{wall} {borders}")
-        == "diamonds: the plinth and the top border leave no row between them"
-    }
-
-    expect run_command("{wall} --plinth 8 --top 3").exit_code == 0
   })
 }
 
@@ -491,28 +357,6 @@ test "on that wall, a margin of 1 costs diamonds, and it takes 2 to be rid of th
     ).stdout
     expect list.starts_with("{diamonds} complete diamonds\n")
     expect list.lines()[44].contains(" {closers}Q ")
-  })
-}
-
-test "a lintel that doesn't fit is refused by its opening, and no file is changed" with scenarios {
-  (arguments, message) = each(
-    ("--window 14,3,6,5 --lintel 3,1", "overlaps window 14,3,6,5"),
-    (
-      "--window 16,3,6,4 --lintel 3,2",
-      "overlaps that of window 16,3,6,4, which starts in another row",
-    ),
-    ("--lintel 5,1", "goes past the edge of the wall"),
-    ("--lintel 1,7", "goes past the edge of the wall"),
-    ("--lintel 1000000000,1000000000", "goes past the edge of the wall"),
-  )
-
-  with_tool(() => {
-    write_file("old.txt", "an earlier wall")
-    for out in ["", "--rows", "--rows -o old.txt"] {
-      expect refusal("--width 40 --height 12 --bond LS --diamond 7 --door 4,8,6 {arguments} {out}")
-        == "diamonds: the lintel of door 4,8,6 {message}"
-      expect read_file("old.txt") == "an earlier wall"
-    }
   })
 }
 
@@ -795,23 +639,6 @@ test "a run that's refused, or can't write, gives its error and no warning" with
   with_tool(() => {
     expect run_command("--width 26 --height 9 --plinth 3 --band 3 {fault}")
       == CommandResult { exit_code, stderr: "diamonds: {message}\n" }
-  })
-}
-
-test "a band that isn't a row of the wall is refused, and no file is made or changed"
-    with scenarios {
-  with_tool(() => {
-    wall = "--width 26 --height 9 --diamond 5"
-    write_file("old.txt", "an earlier wall")
-    for row in ["0", "10", "-1", "1.5", "x", "2,3", "1000000001", "99999999999999999999"] {
-      for out in ["", "-o wall.svg", "--rows -o old.txt"] {
-        expect refusal("{wall} --band {row} {out}").contains("--band")
-        expect read_file("wall.svg") is none and read_file("old.txt") == "an earlier wall"
-      }
-    }
-
-    expect refusal("{wall} --band 9 --band 10 --band 1")
-      == "diamonds: --band 10 is above the wall's top row, which is 9"
   })
 }
 
