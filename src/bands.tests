@@ -90,6 +90,53 @@ test "a band stops at a window or a lintel" with scenarios {
   })
 }
 
+test "a band may begin and end with a closer" with scenarios {
+  with_tool(() => {
+    stdout = """
+      3 complete diamonds
+      1: L D L S D 3S D 2S
+      2: Q 12D Q
+      3: S D S D S D S D S D S D S
+      4: Q D L 2D 2S 2D 2S D Q
+      5: D 3S D S L D L S D
+      6: Q D L 2D 2S 2D 2S D Q
+      7: S D S D S D S D S D S D S
+      8: T 2D 2S 2D L 2D T
+      9: L D L S D 3S D 2S
+      total: 9L 41S 2T 6Q 52D\n
+      """
+    expect run_command("--width 26 --height 9 --bond LS --diamond 5 --band 2 --rows")
+      == CommandResult { stdout }
+  })
+}
+
+test "a band stops short of the margin under a window" with scenarios {
+  with_tool(() => {
+    stdout = """
+      4 complete diamonds
+      1: S D S 2D S 2D S 2D S 2D S D S
+      2: T L D L D L D L D L T
+      3: S D S 2D S 2D S 2D S 2D S D S
+      4: T 2D S D 2S L 2S D S 2D T
+      5: S 5D L S L 5D S
+      6: T 2D S D T (6) T D S 2D T
+      7: S D S 2D 2S (6) 2S 2D S D S
+      8: T L D S T (6) T S D L T
+      9: S D S 2D 2S (6) 2S 2D S D S
+      10: T 2D S D T (6) T D S 2D T
+      11: L D L D L S L D L D L
+      12: T 2D S D 2S L 2S D S 2D T
+      13: S D S 2D S 2D S 2D S 2D S D S
+      14: T L D L D L D L D L T
+      15: S D S 2D S 2D S 2D S 2D S D S
+      total: 22L 66S 20T 0Q 100D\n
+      """
+    expect run_command(
+      "--width 34 --height 15 --bond LS --diamond 4 --window 14,5,6,5 --margin 2 --band 5 --rows"
+    ) == CommandResult { stdout }
+  })
+}
+
 test "a band keeps its joints off its neighbors', and stays out of the borders" with scenarios {
   (options, row, line) = each(
     ("", 4, "4: Q 12D Q"),

@@ -78,6 +78,30 @@ test "the rows are listed, with one gap for openings that touch" with scenarios 
   })
 }
 
+test "a window that's wholly inside a diamond doesn't spoil it" with scenarios {
+  with_tool(() => {
+    stdout = """
+      1 complete diamond
+      1: L S D 3S
+      2: T S 2D S T
+      3: L D S D 2S
+      4: T D 2S D T
+      5: S D L S D S
+      6: Q D T (2) T D Q
+      7: D 2S (2) 2S D
+      8: Q D T (2) T D Q
+      9: S D L S D S
+      10: T D 2S D T
+      11: L D S D 2S
+      12: T S 2D S T
+      13: L S D 3S
+      total: 6L 32S 12T 4Q 24D\n
+      """
+    expect run_command("--width 14 --height 13 --bond LS --diamond 7 --window 6,5,2,3 --rows")
+      == CommandResult { stdout }
+  })
+}
+
 test "a plinth and a top border are plain" with scenarios {
   with_tool(() => {
     stdout = """
@@ -166,6 +190,31 @@ test "lintels are joined, and left off a door that's under a fanlight or reaches
       """
     expect run_command(
       "--width 47 --height 13 --bond LS --diamond 4 --door 4,6,5 --window 4,5,6,2 --window 14,3,5,4 --door 39,6,13 --lintel 2,2 --rows"
+    ) == CommandResult { stdout }
+  })
+}
+
+test "a joined lintel may rest on a pier that's narrower than its bearing" with scenarios {
+  with_tool(() => {
+    stdout = """
+      3 complete diamonds
+      1: S 3L 3S L S
+      2: L (8) Q (9) L
+      3: L (8) Q (9) L
+      4: S [22] S
+      5: L S L S L S 2L
+      6: T L S L S L 2S T
+      7: L S D 2S D 2S D 3S
+      8: T S 2D S 2D S 2D S T
+      9: S 2D S 2D S 2D S 2D S
+      10: T D 2S D 2S D 2S D T
+      11: S 2D S 2D S 2D S 2D S
+      12: T S 2D S 2D S 2D S T
+      13: L S D 2S D 2S D 3S
+      total: 18L 54S 8T 2Q 38D\n
+      """
+    expect run_command(
+      "--width 26 --height 13 --bond LS --diamond 4 --window 4,1,8,2 --window 13,1,9,2 --plinth 6 --margin 2 --lintel 2,1 --rows"
     ) == CommandResult { stdout }
   })
 }

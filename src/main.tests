@@ -87,6 +87,16 @@ test "the picture is printed, or else saved" with scenarios {
   })
 }
 
+const every_feature_svg: Str = embed "golden/every_feature.svg"
+
+test "a wall with openings, borders, lintels and a band is drawn as in golden/" with scenarios {
+  with_tool(() => {
+    expect run_command(
+      "--width 32 --height 13 --bond LS --diamond 4 --door 3,4,2 --window 20,1,5,1 --plinth 5 --top 1 --margin 2 --lintel 1,1 --band 6"
+    ) == CommandResult { stdout: every_feature_svg }
+  })
+}
+
 test "a picture that can't be saved is an error" with scenarios {
   with_tool(() => {
     outcome = run_command("--width 20 --height 20 -o missing/wall.svg")
@@ -105,5 +115,13 @@ test "the list is saved as a picture is, and has the same warning" with scenario
 
     outcome = run_command("{arguments} -o missing/rows.txt")
     expect outcome.exit_code == 1 and outcome.stderr.contains("couldn't write the list")
+  })
+}
+
+test "a list that can't be saved is an error, and isn't printed" with scenarios {
+  with_tool(() => {
+    stderr = "diamonds: couldn't write the list: \"missing/rows.txt\": no such file or folder\n"
+    expect run_command("--width 26 --height 9 --diamond 5 --rows -o missing/rows.txt")
+      == CommandResult { exit_code: 1, stderr }
   })
 }

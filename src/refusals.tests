@@ -178,3 +178,18 @@ test "a band that isn't a row of the wall is refused, and no file is made or cha
       == "diamonds: --band 10 is above the wall's top row, which is 9"
   })
 }
+
+test "the openings are refused before the borders, the lintels or a band" with scenarios {
+  with_tool(() => {
+    expect refusal(
+      "--width 20 --height 9 --door 1,4,5 --window 4,4,2,2 --plinth 9 --lintel 5,1 --band 10"
+    ) == "diamonds: door 1,4,5 overlaps window 4,4,2,2"
+  })
+}
+
+test "the lintels are refused before a band" with scenarios {
+  with_tool(() => {
+    expect refusal("--width 40 --height 12 --door 4,8,6 --window 16,3,6,4 --lintel 3,2 --band 13")
+      == "diamonds: the lintel of door 4,8,6 overlaps that of window 16,3,6,4, which starts in another row"
+  })
+}
