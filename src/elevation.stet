@@ -6,7 +6,7 @@ import ./wall { Opening, Wall }
 
 // These are in pixels.
 const unit = 12
-const margin = 56
+const padding = 56  // at the left and right of the page
 const wall_top = 84
 const ruler_height = 64
 const line_height = 24
@@ -31,7 +31,7 @@ fn shade(brick: Brick, y: Int) -> Str {
   shades(brick.kind)[(mixed *% 0xc2b2ae35) >> 30]
 }
 
-fn page_x(x: Int) -> Int { margin + x * unit }
+fn page_x(x: Int) -> Int { padding + x * unit }
 fn page_y(wall: Wall, y: Int) -> Int { wall_top + (wall.height - y) * unit }
 
 // Bricks and lintels keep the wall's own units, so that their places can be read from the file.
@@ -95,24 +95,24 @@ fn draw_rulers(wall: Wall) -> Html {
   }
 
   for y in 4..=wall.height by 4 {
-    ticks.add("M{margin - 9} {page_y(wall, y)}h5")
-    labels.add("<text x='{margin - 13}' y='{page_y(wall, y) + 4}' text-anchor='end'>{y}</text>\n")
+    ticks.add("M{padding - 9} {page_y(wall, y)}h5")
+    labels.add("<text x='{padding - 13}' y='{page_y(wall, y) + 4}' text-anchor='end'>{y}</text>\n")
   }
 
   """
-    <path d='M{margin - 16} {ground + 2}H{page_x(wall.width) + 16}' stroke='{ink}' stroke-width='3'/>
+    <path d='M{padding - 16} {ground + 2}H{page_x(wall.width) + 16}' stroke='{ink}' stroke-width='3'/>
     <path d='{ticks}' stroke='{ink}'/>
     <g font-size='11'>{labels}</g>
     """
 }
 
 fn draw_swatch(y: Int, width: Int, fill: Str) -> Html {
-  "<rect x='{margin}' y='{y - 11}' width='{width * unit}' height='{unit}' fill='{fill}'/>"
+  "<rect x='{padding}' y='{y - 11}' width='{width * unit}' height='{unit}' fill='{fill}'/>"
 }
 
 fn draw_table_line(y: Int, color: Str, cut: Str, count: Int) -> Html {
   """
-    <text x='{margin + 64}' y='{y}'>{color}</text><text x='{margin + 120}' y='{y}'>{cut}</text><text x='{margin + table_width}' y='{y}' text-anchor='end'>{count.with_commas()}</text>\n
+    <text x='{padding + 64}' y='{y}'>{color}</text><text x='{padding + 120}' y='{y}'>{cut}</text><text x='{padding + table_width}' y='{y}' text-anchor='end'>{count.with_commas()}</text>\n
     """
 }
 
@@ -127,7 +127,7 @@ fn draw_table(plan: Plan, top: Int) -> Html {
   }
 
   """
-    {lines}<path d='M{margin} {y - 15}h{table_width}' stroke='{ink}'/>
+    {lines}<path d='M{padding} {y - 15}h{table_width}' stroke='{ink}'/>
     <g font-weight='bold'>{draw_table_line(y + 3, "all", "pieces", total)}</g>
     """
 }
@@ -166,7 +166,7 @@ pub fn draw(plan: Plan) -> Text {
   wall = plan.wall
   caption = caption_for(plan)
   table_top = page_y(wall, 0) + ruler_height
-  width = 2 * margin + max(wall.width * unit, max(caption.size * letter_width, table_width))
+  width = 2 * padding + max(wall.width * unit, max(caption.size * letter_width, table_width))
   lintel_counts = count_lintels(wall)
   lintel_table_top = table_top + Kind.all.size * line_height + 36
   height = lintel_table_top + lintel_counts.size * line_height
@@ -176,8 +176,8 @@ pub fn draw(plan: Plan) -> Text {
     <svg xmlns='http://www.w3.org/2000/svg' width='{width}' height='{height}' viewBox='0 0 {width} {height}' font-family='Georgia, serif' font-size='14' fill='{ink}'>
     <title>Diamonds in a brick wall</title>
     <rect width='{width}' height='{height}' fill='#faf6ec'/>
-    <text x='{margin}' y='42' font-size='22'>{plan.heading()}</text>
-    <text x='{margin}' y='66'>{caption}</text>
+    <text x='{padding}' y='42' font-size='22'>{plan.heading()}</text>
+    <text x='{padding}' y='66'>{caption}</text>
     {draw_masonry(plan)}
     {openings}{draw_rulers(wall)}
     {draw_table(plan, table_top)}{draw_lintel_table(lintel_counts, lintel_table_top)}

@@ -33,9 +33,9 @@ fn page_of(wall: Wall) -> Page { read_page(draw(Plan(wall, bond.flemish, 3))) }
 fn area_of(wall: Wall, left: Int, bottom: Int, width: Int, height: Int) -> Area {
   ground = wall_top + wall.height * unit
   Area {
-    left: F64(margin + left * unit),
+    left: F64(padding + left * unit),
     top: F64(ground - (bottom + height) * unit),
-    right: F64(margin + (left + width) * unit),
+    right: F64(padding + (left + width) * unit),
     bottom: F64(ground - bottom * unit),
   }
 }

@@ -50,13 +50,17 @@ fn lintels_slowly(bare: Wall, bearing: Int, rows: Int) -> List<(Int, Int, Int)>?
   var stone = Map<(Int, Int), Int>()
   for opening in bare.openings {
     above = opening.bottom + opening.height
-    if not List.filled_by(opening.width, at => bare.is_solid(opening.left + at, above)).has(true) {
+    if not List
+        .filled_by(opening.width, at => bare.is_brickwork(opening.left + at, above))
+        .has(true) {
       continue
     }
 
     for y in above..above + rows {
       for x in opening.left - bearing..opening.left + opening.width + bearing {
-        if not bare.is_solid(x, y) or stone.get_or_insert((x, y), above) != above { return none }
+        if not bare.is_brickwork(x, y) or stone.get_or_insert((x, y), above) != above {
+          return none
+        }
       }
     }
   }
@@ -89,8 +93,8 @@ test "the lintels are the model's, carry all that's over an opening, and rest on
       expect lintels_on(bare.openings, bearing, rows) == expected
       for (left, bottom, width) in expected {
         for by in 0..bearing {
-          expect bare.is_solid(left + by, bottom - 1)
-            and bare.is_solid(left + width - 1 - by, bottom - 1)
+          expect bare.is_brickwork(left + by, bottom - 1)
+            and bare.is_brickwork(left + width - 1 - by, bottom - 1)
         }
       }
 
@@ -104,6 +108,6 @@ test "the lintels are the model's, carry all that's over an opening, and rest on
 
   built = Wall(30, 10, kept, lintel_size: LintelSize { bearing, rows })
   for hole in built.openings.map(opening => opening.rect()) {
-    for x in hole.left..hole.right() { expect not built.is_solid(x, hole.top()) }
+    for x in hole.left..hole.right() { expect not built.is_brickwork(x, hole.top()) }
   }
 }

@@ -32,7 +32,8 @@ test "rows are exact, joints never align, and cuts are at edges" (
   expect laid.rows.size == laid.wall.height
   for y, row in laid.rows {
     for x in -4..laid.wall.width + 4 {
-      expect row.count(brick => brick.left <= x < brick.right()) == Int(laid.wall.is_solid(x, y))
+      expect row.count(brick => brick.left <= x < brick.right())
+        == Int(laid.wall.is_brickwork(x, y))
       expect not (y > 0 and laid.has_joint(x, y) and laid.has_joint(x, y - 1))
     }
 
@@ -54,7 +55,7 @@ test "a closer is between an edge and a dark header, or is a whole pier" (
     for brick in row {
       if brick.kind != :closer { continue }
       x = brick.left
-      match (laid.wall.is_solid(x - 1, y), laid.wall.is_solid(x + 1, y)) {
+      match (laid.wall.is_brickwork(x - 1, y), laid.wall.is_brickwork(x + 1, y)) {
         (false, false) => {}
         (true, false) => expect laid.has_dark(x - 2, y)
         (false, true) => expect laid.has_dark(x + 1, y)
@@ -72,7 +73,7 @@ fn Plan.is_in_band(self, x: Int, y: Int) -> Bool {
   var next = x
   while not @lattice.has_header(next, y) { next += 1 }
   (next - x) % 2 == 0
-    or [-1, 0, 1, 2].map(by => @wall.is_solid(x + by, y)) == [false, true, true, false]
+    or [-1, 0, 1, 2].map(by => @wall.is_brickwork(x + by, y)) == [false, true, true, false]
 }
 
 test "no dark header enters a border, and the lattice misses no other that has room" (
@@ -236,13 +237,13 @@ fn joints_of(pattern: BondRows, y: Int, slide: Int, width: Int) -> Set<Int> {
 }
 
 fn Plan.has_corner(self, x: Int, y: Int) -> Bool {
-  [y - 1, y + 1].any(row => @wall.is_solid(x - 1, row) != @wall.is_solid(x, row))
+  [y - 1, y + 1].any(row => @wall.is_brickwork(x - 1, row) != @wall.is_brickwork(x, row))
 }
 
 fn Plan.touches_dark(self, x: Int, y: Int) -> Bool { @has_dark(x - 2, y) or @has_dark(x, y) }
 
 fn Plan.is_near_edge(self, x: Int, y: Int) -> Bool {
-  [-4, -3, -2, 1, 2, 3].any(by => not @wall.is_solid(x + by, y))
+  [-4, -3, -2, 1, 2, 3].any(by => not @wall.is_brickwork(x + by, y))
 }
 
 test "joints leave the bond only by a dark header, an edge or a corner that's bridged" (
@@ -254,7 +255,7 @@ test "joints leave the bond only by a dark header, an edge or a corner that's br
   for y in 0..laid.wall.height {
     wanted = joints_of(pattern, y, laid.lattice.rising % 2, laid.wall.width)
     for x in 1..laid.wall.width {
-      is_inside = laid.wall.is_solid(x - 1, y) and laid.wall.is_solid(x, y)
+      is_inside = laid.wall.is_brickwork(x - 1, y) and laid.wall.is_brickwork(x, y)
       if not is_inside or laid.is_near_edge(x, y) { continue }
       if laid.touches_dark(x, y) {
         expect laid.has_joint(x, y)

@@ -21,7 +21,7 @@ pub data Brick { left: Position, kind: Kind }
 
 pub fn Brick.right(self) -> Int { @left + @kind.width }
 
-// Each solid unit of the row is in just one brick, and no other unit is in any.
+// Each unit of the row's brickwork is in just one brick, and no other unit is in any.
 pub spec fn fills_exactly(row: [Brick], wall: Wall, y: Int) -> Bool {
   every x: Int {
     row.count(brick => brick.left <= x < brick.left + brick.kind.width)
@@ -145,7 +145,7 @@ fn is_on_lap(lattice: Lattice, x: Int, y: Int) -> Bool { (x + y + lattice.fallin
 
 // Whether a header at x would add no joint that's off the lap. Between two edges, it adds none.
 fn keeps_lap(wall: Wall, lattice: Lattice, x: Int, y: Int) -> Bool {
-  is_on_lap(lattice, x, y) or not wall.is_solid(x - 1, y) and not wall.is_solid(x + 2, y)
+  is_on_lap(lattice, x, y) or not wall.is_brickwork(x - 1, y) and not wall.is_brickwork(x + 2, y)
 }
 
 fn is_dark(wall: Wall, lattice: Lattice, is_band: Bool, x: Int, y: Int) -> Bool {
@@ -163,24 +163,24 @@ const look_ahead = 6
 // The distance from x to the next edge, up to look_ahead.
 fn room_ahead(wall: Wall, x: Int, y: Int) -> Int {
   claim 0 <= result <= look_ahead
-  claim every at in x..x + result { wall.is_solid(at, y) }
-  claim result == look_ahead or not wall.is_solid(x + result, y)
+  claim every at in x..x + result { wall.is_brickwork(at, y) }
+  claim result == look_ahead or not wall.is_brickwork(x + result, y)
 
   var room = 0
-  while room < look_ahead and wall.is_solid(x + room, y) { room += 1 }
+  while room < look_ahead and wall.is_brickwork(x + room, y) { room += 1 }
   room
 }
 
 fn is_at_corner(wall: Wall, x: Int, y: Int) -> Bool {
   claim result == has_corner(wall, x, y)
 
-  [y - 1, y + 1].any(row => wall.is_solid(x - 1, row) != wall.is_solid(x, row))
+  [y - 1, y + 1].any(row => wall.is_brickwork(x - 1, row) != wall.is_brickwork(x, row))
 }
 
 // Whether the row has a corner at x, and a stretcher could be laid across it. A dark header leaves
 // no way to, and nor does an edge that would be left with a closer.
 fn can_bridge(wall: Wall, lattice: Lattice, is_band: Bool, x: Int, y: Int) -> Bool {
-  wall.is_solid(x, y)
+  wall.is_brickwork(x, y)
     and is_at_corner(wall, x, y)
     and not is_dark(wall, lattice, is_band, x, y)
     and room_ahead(wall, x, y) != 3
@@ -211,13 +211,13 @@ spec fn forces_brick(wall: Wall, lattice: Lattice, is_band: Bool, x: Int, y: Int
 // Chooses the brick that starts at x. A closer is weak, so it's only used where the gap beside an
 // edge is a single unit.
 fn next_kind(wall: Wall, bond: Bond, lattice: Lattice, is_band: Bool, x: Int, y: Int) -> Kind {
-  require wall.is_solid(x, y)
-  claim every at in x..x + result.width { wall.is_solid(at, y) }
-  claim if wall.is_solid(x + result.width, y) { is_on_lap(lattice, x + result.width, y) }
+  require wall.is_brickwork(x, y)
+  claim every at in x..x + result.width { wall.is_brickwork(at, y) }
+  claim if wall.is_brickwork(x + result.width, y) { is_on_lap(lattice, x + result.width, y) }
   claim (result == :dark_header) == is_dark(wall, lattice, is_band, x, y)
   claim every at in x + 1..x + result.width { not is_dark(wall, lattice, is_band, at, y) }
   claim if result is :closer | :three_quarter {
-    not is_on_lap(lattice, x, y) or not wall.is_solid(x + result.width, y)
+    not is_on_lap(lattice, x, y) or not wall.is_brickwork(x + result.width, y)
   }
 
   claim if is_on_lap(lattice, x, y) and forces_brick(wall, lattice, is_band, x, y) {
@@ -225,7 +225,7 @@ fn next_kind(wall: Wall, bond: Bond, lattice: Lattice, is_band: Bool, x: Int, y:
   }
 
   // If it ends off the bond or at a corner, then either it or the next brick is forced.
-  claim if wall.is_solid(x + result.width, y)
+  claim if wall.is_brickwork(x + result.width, y)
       and (not wants_joint(bond, lattice, x + result.width, y)
         or has_corner(wall, x + result.width, y)) {
     is_forced(Brick { left: x, kind: result }, wall, y)
@@ -235,7 +235,7 @@ fn next_kind(wall: Wall, bond: Bond, lattice: Lattice, is_band: Bool, x: Int, y:
   claim every at in x + 1..x + result.width {
     if wants_joint(bond, lattice, at, y) {
       is_forced(Brick { left: x, kind: result }, wall, y)
-        or not is_on_lap(lattice, x, y) and not wall.is_solid(x + result.width, y)
+        or not is_on_lap(lattice, x, y) and not wall.is_brickwork(x + result.width, y)
     }
   }
 
@@ -275,7 +275,7 @@ pub spec fn is_laid_in_turn(
 ) -> Bool {
   is_gap(wall, end_of(row), end, y) and every at, brick in row {
     is_gap(wall, end_of(row[..at]), brick.left, y)
-      and wall.is_solid(brick.left, y)
+      and wall.is_brickwork(brick.left, y)
       and brick.kind == next_kind(wall, bond, lattice, is_band, brick.left, y)
   }
 }
@@ -299,10 +299,13 @@ pub fn lay_row(wall: Wall, bond: Bond, lattice: Lattice, is_band: Bool, y: Int) 
   while x < wall.width {
     invariant every at: Int {
       bricks.count(brick => brick.left <= at < brick.left + brick.kind.width)
-        == Int(at < x and wall.is_solid(at, y))
+        == Int(at < x and wall.is_brickwork(at, y))
     }
 
-    invariant if wall.is_solid(x - 1, y) and wall.is_solid(x, y) { is_on_lap(lattice, x, y) }
+    invariant if wall.is_brickwork(x - 1, y) and wall.is_brickwork(x, y) {
+      is_on_lap(lattice, x, y)
+    }
+
     invariant every at in 0..wall.width {
       bricks.has(Brick { left: at, kind: :dark_header })
         == (at < x and is_dark(wall, lattice, is_band, at, y))
@@ -310,13 +313,13 @@ pub fn lay_row(wall: Wall, bond: Bond, lattice: Lattice, is_band: Bool, y: Int) 
 
     invariant every brick in bricks {
       brick.right() <= x
-        and wall.is_solid(brick.left, y)
+        and wall.is_brickwork(brick.left, y)
         and brick.kind == next_kind(wall, bond, lattice, is_band, brick.left, y)
     }
 
     invariant every brick in bricks {
       if brick.right() == x
-          and wall.is_solid(x, y)
+          and wall.is_brickwork(x, y)
           and (not wants_joint(bond, lattice, x, y) or has_corner(wall, x, y)) {
         is_forced(brick, wall, y) or forces_brick(wall, lattice, is_band, x, y)
       }
@@ -326,7 +329,7 @@ pub fn lay_row(wall: Wall, bond: Bond, lattice: Lattice, is_band: Bool, y: Int) 
     invariant drops_no_joint(bricks, wall, bond, lattice, y)
     invariant x <= wall.width and is_laid_in_turn(bricks, wall, bond, lattice, is_band, y, x)
 
-    if wall.is_solid(x, y) {
+    if wall.is_brickwork(x, y) {
       brick = Brick { left: x, kind: next_kind(wall, bond, lattice, is_band, x, y) }
       bricks.push(brick)
       x = brick.right()

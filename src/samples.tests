@@ -97,5 +97,5 @@ fn is_in_border(wall: Wall, x: Int, y: Int) -> Bool {
 }
 
 pub fn has_room_for_dark(wall: Wall, left: Int, y: Int) -> Bool {
-  [left, left + 1].all(x => wall.is_solid(x, y) and not is_in_border(wall, x, y))
+  [left, left + 1].all(x => wall.is_brickwork(x, y) and not is_in_border(wall, x, y))
 }

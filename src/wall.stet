@@ -155,7 +155,7 @@ pub spec fn Wall.needs_brick(self, x: Int, y: Int) -> Bool {
     and every lintel in @lintels { not lintel.takes(x, y) }
 }
 
-pub fn Wall.is_solid(self, x: Int, y: Int) -> Bool {
+pub fn Wall.is_brickwork(self, x: Int, y: Int) -> Bool {
   claim result == @needs_brick(x, y)
 
   0 <= x < @width
@@ -175,7 +175,7 @@ pub spec fn Wall.may_be_dark(self, x: Int, y: Int) -> Bool {
     and every lintel in @lintels { not lintel.takes_if_grown(@borders.margin, x, y) }
 }
 
-fn Wall.is_clear_of_borders(self, x: Int, y: Int) -> Bool {
+fn Wall.is_brickwork_outside_borders(self, x: Int, y: Int) -> Bool {
   claim result == @may_be_dark(x, y)
 
   margin = @borders.margin
@@ -186,5 +186,5 @@ fn Wall.is_clear_of_borders(self, x: Int, y: Int) -> Bool {
 }
 
 pub fn Wall.has_room_for_dark_header(self, x: Int, y: Int) -> Bool {
-  @is_clear_of_borders(x, y) and @is_clear_of_borders(x + 1, y)
+  @is_brickwork_outside_borders(x, y) and @is_brickwork_outside_borders(x + 1, y)
 }

@@ -2,13 +2,13 @@ import ./samples { window }
 
 const door = Opening { kind: :door, left: 2, bottom: 0, width: 3, height: 2 }
 
-test "a wall is solid everywhere but in its openings" {
+test "a wall with no lintels is brickwork everywhere but in its openings" {
   wall = Wall(8, 3, [door, window(6, 1, 1, 1)])
   var picture = List<Text>()
   for y in reverse -1..4 {
     var line = ""
     for x in -1..9 {
-      line.add(if wall.is_solid(x, y) { "#" } else { "." })
+      line.add(if wall.is_brickwork(x, y) { "#" } else { "." })
     }
 
     picture.push(line)

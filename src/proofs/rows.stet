@@ -52,7 +52,7 @@ proof fn spellings_choose_alike(
   x: Position,
   y: Size,
 ) {
-  require first.is_spelling_of(second), wall.is_solid(x, y)
+  require first.is_spelling_of(second), wall.is_brickwork(x, y)
   claim next_kind(wall, first, lattice, is_band, x, y)
     == next_kind(wall, second, lattice, is_band, x, y)
 
