@@ -91,7 +91,7 @@ Of what it's given (src/wall.stet, src/lintels.stet, src/bond.stet and src/spell
   Its joints are where its letters put them, by the two rules above, with every other row moved
   along.
 
-For every wall that it lays (the claims are in src/plan.stet and src/proofs/lintels.stet):
+For every wall that it lays (src/plan.stet, src/proofs/plan.stet and src/proofs/lintels.stet):
 - It's laid for the wall, the bond, the diamond size and the bands that it was given.
 - Any other spelling of its bond, by the two rules above, lays the very same bricks.
 - A band changes no brick in any other row, doesn't move the lattice, and doesn't change the number
