@@ -95,6 +95,7 @@ pub spec fn Bond.is_spelling_of(self, other: Bond) -> Bool {
   spell_one_bond(@name.parts('/'), other.name.parts('/'))
 }
 
+// Every bond has a spelling, so the proofs about spellings leave no bond out.
 pub proof fn is_own_spelling(bond: Bond) {
   claim bond.is_spelling_of(bond)
 

@@ -1,16 +1,16 @@
 // A whole wall, laid brick by brick.
 part proofs/plan
 
-import ./bond { Bond, is_own_spelling }
+import ./bond { Bond, spellings_have_the_same_joints }
 import ./lattice { Lattice, Radius }
 import ./lintels { lintels_fill_what_bricks_leave, no_brick_is_needed_on_an_opening }
 import ./rows {
-  Brick, Kind, adds_no_joint, bridges_corners, closers_only_by_dark, cuts_only_at_edges,
-  drops_no_joint, fills_exactly, places_dark_headers, has_joint, is_laid_in_turn, lay_row,
-  spellings_lay_the_same_row,
+  Brick, Course, Kind, adds_no_joint, bridges_corners, closers_only_by_dark, cuts_only_at_edges,
+  drops_no_joint, fills_exactly, places_dark_headers, has_joint, is_laid_in_turn,
+  like_courses_lay_the_same_row,
 }
 import ./shift { best_shift, diamonds_in, has_middle_diamond, is_best_centered }
-import ./wall { Opening, Wall }
+import ./wall { Opening, Position, Wall }
 
 pub type Plan {
   pub readonly wall: Wall,
@@ -21,13 +21,13 @@ pub type Plan {
   pub readonly rows: List<List<Brick>>,  // from the bottom up
 }
   claim @rows.size == @wall.height
-  claim every y, row in @rows { fills_exactly(row, @wall, y) }
-  claim every y, row in @rows { places_dark_headers(row, @wall, @lattice, @bands.has(y), y) }
-  claim every y, row in @rows { cuts_only_at_edges(row, @wall, y) }
+  claim every y, row in @rows { fills_exactly(row, @course(y)) }
+  claim every y, row in @rows { places_dark_headers(row, @course(y)) }
+  claim every y, row in @rows { cuts_only_at_edges(row, @course(y)) }
   claim every row in @rows { closers_only_by_dark(row) }
-  claim every y, row in @rows { adds_no_joint(row, @wall, @bond, @lattice, y) }
-  claim every y, row in @rows { drops_no_joint(row, @wall, @bond, @lattice, y) }
-  claim every y, row in @rows { bridges_corners(row, @wall, y) }
+  claim every y, row in @rows { adds_no_joint(row, @course(y)) }
+  claim every y, row in @rows { drops_no_joint(row, @course(y)) }
+  claim every y, row in @rows { bridges_corners(row, @course(y)) }
 
   // No vertical joint stands on another.
   claim every y in 1..@rows.size {
@@ -43,6 +43,10 @@ pub type Plan {
   claim is_best_centered(@wall, @lattice)
   claim if @complete_diamonds == 0 { has_middle_diamond(@wall, @lattice) }
 
+spec fn Plan.course(self, y: Position) -> Course {
+  Course { wall: @wall, bond: @bond, lattice: @lattice, y, is_band: @bands.has(y) }
+}
+
 pub fn Plan.new(
   take wall: Wall,
   take bond: Bond,
@@ -53,22 +57,13 @@ pub fn Plan.new(
   claim result.bands == old bands
   claim best_shift(old wall, radius) returns _
   claim result.lattice == best_shift(old wall, radius).lattice
-  claim every y, row in result.rows {
-    is_laid_in_turn(
-      row,
-      result.wall,
-      result.bond,
-      result.lattice,
-      result.bands.has(y),
-      y,
-      result.wall.width,
-    )
-  }
+  claim every y, row in result.rows { is_laid_in_turn(row, result.course(y), result.wall.width) }
 
   choice = best_shift(wall, radius)
   var laid = List<List<Brick>>()
   for y in 0..wall.height {
-    laid.push(lay_row(wall, bond, choice.lattice, bands.has(y), y))
+    course = Course { wall, bond, lattice: choice.lattice, y, is_band: bands.has(y) }
+    laid.push(course.lay_row())
   }
 
   Plan {

@@ -5,7 +5,7 @@
 // at an edge. To the bricks, a lintel is just one more opening.
 part proofs/rows
 
-import ./bond { Bond, spellings_have_the_same_joints }
+import ./bond { Bond }
 import ./lattice { Lattice }
 import ./wall { Position, Wall }
 
@@ -21,11 +21,16 @@ pub data Brick { left: Position, kind: Kind }
 
 pub fn Brick.right(self) -> Int { @left + @kind.width }
 
+// The place for one row in a wall, with all that decides which bricks it gets.
+pub data Course { wall: read Wall, bond: read Bond, lattice: Lattice, y: Position, is_band: Bool }
+
+spec fn Course.needs_brick(self, x: Int) -> Bool { @wall.needs_brick(x, @y) }
+
 // Each unit of the row's brickwork is in just one brick, and no other unit is in any.
-pub spec fn fills_exactly(row: [Brick], wall: Wall, y: Int) -> Bool {
+pub spec fn fills_exactly(row: [Brick], course: Course) -> Bool {
   every x: Int {
     row.count(brick => brick.left <= x < brick.left + brick.kind.width)
-      == Int(wall.needs_brick(x, y))
+      == Int(course.needs_brick(x))
   }
 }
 
@@ -35,40 +40,33 @@ pub spec fn has_joint(row: [Brick], x: Int) -> Bool {
 }
 
 // A band's headers are in step with the lattice's, except for one that's a pier by itself.
-spec fn suits_band(wall: Wall, lattice: Lattice, x: Int, y: Int) -> Bool {
-  (x - y - lattice.rising) % 2 == 0
-    or not wall.needs_brick(x - 1, y) and not wall.needs_brick(x + 2, y)
+spec fn Course.suits_band(self, x: Int) -> Bool {
+  (x - @y - @lattice.rising) % 2 == 0 or not @needs_brick(x - 1) and not @needs_brick(x + 2)
 }
 
 // Whether this place is on the lattice or in a band, and has room for a header that's clear of the
 // borders.
-spec fn wants_dark(wall: Wall, lattice: Lattice, is_band: Bool, x: Int, y: Int) -> Bool {
-  (lattice.passes_through(x, y) or is_band and suits_band(wall, lattice, x, y))
-    and wall.may_be_dark(x, y)
-    and wall.may_be_dark(x + 1, y)
+spec fn Course.wants_dark(self, x: Int) -> Bool {
+  (@lattice.passes_through(x, @y) or @is_band and @suits_band(x))
+    and @wall.may_be_dark(x, @y)
+    and @wall.may_be_dark(x + 1, @y)
 }
 
 // The dark bricks are whole headers, in just those places on the lattice or in a band that have
 // room for one.
-pub spec fn places_dark_headers(
-  row: [Brick],
-  wall: Wall,
-  lattice: Lattice,
-  is_band: Bool,
-  y: Int,
-) -> Bool {
+pub spec fn places_dark_headers(row: [Brick], course: Course) -> Bool {
   row.all(brick => (brick.kind.color == "dark") == (brick.kind == :dark_header))
     and row.all(brick => brick.kind != :dark_header or brick.kind.width == 2)
-    and every x in 0..wall.width {
-      row.has(Brick { left: x, kind: :dark_header }) == wants_dark(wall, lattice, is_band, x, y)
+    and every x in 0..course.wall.width {
+      row.has(Brick { left: x, kind: :dark_header }) == course.wants_dark(x)
     }
 }
 
-pub spec fn cuts_only_at_edges(row: [Brick], wall: Wall, y: Int) -> Bool {
+pub spec fn cuts_only_at_edges(row: [Brick], course: Course) -> Bool {
   every brick in row {
     brick.kind.width is 2 | 4
-      or not wall.needs_brick(brick.left - 1, y)
-      or not wall.needs_brick(brick.left + brick.kind.width, y)
+      or not course.needs_brick(brick.left - 1)
+      or not course.needs_brick(brick.left + brick.kind.width)
   }
 }
 
@@ -86,171 +84,166 @@ pub spec fn closers_only_by_dark(row: [Brick]) -> Bool {
   }
 }
 
-// Whether the side of an opening ends just above or below x in row y.
-spec fn has_corner(wall: Wall, x: Int, y: Int) -> Bool {
-  wall.needs_brick(x - 1, y - 1) != wall.needs_brick(x, y - 1)
-    or wall.needs_brick(x - 1, y + 1) != wall.needs_brick(x, y + 1)
+// Whether the side of an opening ends just above or below x.
+spec fn Course.has_corner(self, x: Int) -> Bool {
+  @wall.needs_brick(x - 1, @y - 1) != @wall.needs_brick(x, @y - 1)
+    or @wall.needs_brick(x - 1, @y + 1) != @wall.needs_brick(x, @y + 1)
 }
 
 // Whether the brick has to be where it is, whatever the bond says. That's so of a dark header, a
 // cut brick, and a stretcher with the corner of an opening at its middle.
-spec fn is_forced(brick: Brick, wall: Wall, y: Int) -> Bool {
+spec fn Course.is_forced(self, brick: Brick) -> Bool {
   brick.kind == :dark_header
     or brick.kind.width is 1 | 3
-    or brick.kind.width == 4 and has_corner(wall, brick.left + 2, y)
+    or brick.kind.width == 4 and @has_corner(brick.left + 2)
 }
 
 // The bond slides by one unit if its joints would otherwise miss the ends of the dark headers.
-spec fn wants_joint(bond: Bond, lattice: Lattice, x: Int, y: Int) -> Bool {
-  bond.asks_for_joint(x - lattice.falling % 2, y)
+spec fn Course.wants_joint(self, x: Int) -> Bool {
+  @bond.asks_for_joint(x - @lattice.falling % 2, @y)
 }
 
 // The row has a joint that the bond lacks only beside a brick that's forced.
-pub spec fn adds_no_joint(row: [Brick], wall: Wall, bond: Bond, lattice: Lattice, y: Int) -> Bool {
+pub spec fn adds_no_joint(row: [Brick], course: Course) -> Bool {
   every first in row {
     every second in row {
-      if first.meets(second) and not wants_joint(bond, lattice, second.left, y) {
-        is_forced(first, wall, y) or is_forced(second, wall, y)
+      if first.meets(second) and not course.wants_joint(second.left) {
+        course.is_forced(first) or course.is_forced(second)
       }
     }
   }
 }
 
 // A brick lies across a joint of the bond only if it's forced, or is a pier by itself.
-pub spec fn drops_no_joint(row: [Brick], wall: Wall, bond: Bond, lattice: Lattice, y: Int) -> Bool {
+pub spec fn drops_no_joint(row: [Brick], course: Course) -> Bool {
   every brick in row {
     every x in brick.left + 1..brick.left + brick.kind.width {
-      if wants_joint(bond, lattice, x, y) {
-        is_forced(brick, wall, y)
-          or not wall.needs_brick(brick.left - 1, y)
-            and not wall.needs_brick(brick.left + brick.kind.width, y)
+      if course.wants_joint(x) {
+        course.is_forced(brick)
+          or not course.needs_brick(brick.left - 1)
+            and not course.needs_brick(brick.left + brick.kind.width)
       }
     }
   }
 }
 
 // A joint carries on the line of an opening's side only beside a brick that's forced.
-pub spec fn bridges_corners(row: [Brick], wall: Wall, y: Int) -> Bool {
+pub spec fn bridges_corners(row: [Brick], course: Course) -> Bool {
   every first in row {
     every second in row {
-      if first.meets(second) and has_corner(wall, second.left, y) {
-        is_forced(first, wall, y) or is_forced(second, wall, y)
+      if first.meets(second) and course.has_corner(second.left) {
+        course.is_forced(first) or course.is_forced(second)
       }
     }
   }
 }
 
+fn Course.is_brickwork(self, x: Int) -> Bool { @wall.is_brickwork(x, @y) }
+
 // The lap follows the lattice, so that both ends of every dark header are on it.
-fn is_on_lap(lattice: Lattice, x: Int, y: Int) -> Bool { (x + y + lattice.falling) % 2 == 0 }
+fn Course.is_on_lap(self, x: Int) -> Bool { (x + @y + @lattice.falling) % 2 == 0 }
 
 // Whether a header at x would add no joint that's off the lap. Between two edges, it adds none.
-fn keeps_lap(wall: Wall, lattice: Lattice, x: Int, y: Int) -> Bool {
-  is_on_lap(lattice, x, y) or not wall.is_brickwork(x - 1, y) and not wall.is_brickwork(x + 2, y)
+fn Course.keeps_lap(self, x: Int) -> Bool {
+  @is_on_lap(x) or not @is_brickwork(x - 1) and not @is_brickwork(x + 2)
 }
 
-fn is_dark(wall: Wall, lattice: Lattice, is_band: Bool, x: Int, y: Int) -> Bool {
-  claim if result {
-    is_on_lap(lattice, x, y) or is_band and keeps_lap(wall, lattice, x, y)
-  }
+// This and room_ahead are inline because the largest walls take 5 to 10% longer otherwise.
+inline fn Course.is_dark(self, x: Int) -> Bool {
+  claim result == @wants_dark(x)
+  claim if result { @is_on_lap(x) or @is_band and @keeps_lap(x) }
 
-  (lattice.has_header(x, y) or is_band and keeps_lap(wall, lattice, x, y))
-    and wall.has_room_for_dark_header(x, y)
+  (@lattice.has_header(x, @y) or @is_band and @keeps_lap(x))
+    and @wall.has_room_for_dark_header(x, @y)
 }
 
 // Past this much room, the next edge has no bearing on which brick to lay.
 const look_ahead = 6
 
 // The distance from x to the next edge, up to look_ahead.
-fn room_ahead(wall: Wall, x: Int, y: Int) -> Int {
+inline fn Course.room_ahead(self, x: Int) -> Int {
   claim 0 <= result <= look_ahead
-  claim every at in x..x + result { wall.is_brickwork(at, y) }
-  claim result == look_ahead or not wall.is_brickwork(x + result, y)
+  claim every at in x..x + result { @is_brickwork(at) }
+  claim result == look_ahead or not @is_brickwork(x + result)
 
   var room = 0
-  while room < look_ahead and wall.is_brickwork(x + room, y) { room += 1 }
+  while room < look_ahead and @is_brickwork(x + room) { room += 1 }
   room
 }
 
-fn is_at_corner(wall: Wall, x: Int, y: Int) -> Bool {
-  claim result == has_corner(wall, x, y)
+fn Course.is_at_corner(self, x: Int) -> Bool {
+  claim result == @has_corner(x)
 
-  [y - 1, y + 1].any(row => wall.is_brickwork(x - 1, row) != wall.is_brickwork(x, row))
+  [@y - 1, @y + 1].any(y => @wall.is_brickwork(x - 1, y) != @wall.is_brickwork(x, y))
 }
 
 // Whether the row has a corner at x, and a stretcher could be laid across it. A dark header leaves
 // no way to, and nor does an edge that would be left with a closer.
-fn can_bridge(wall: Wall, lattice: Lattice, is_band: Bool, x: Int, y: Int) -> Bool {
-  wall.is_brickwork(x, y)
-    and is_at_corner(wall, x, y)
-    and not is_dark(wall, lattice, is_band, x, y)
-    and room_ahead(wall, x, y) != 3
+fn Course.can_bridge(self, x: Int) -> Bool {
+  @is_brickwork(x) and @is_at_corner(x) and not @is_dark(x) and @room_ahead(x) != 3
 }
 
 // Decides between the two whole bricks where either would do. The bond has the say, except that a
 // brick should bridge the corner of an opening, where a joint would carry on the line of its side.
-fn prefers_header(wall: Wall, bond: Bond, lattice: Lattice, is_band: Bool, x: Int, y: Int) -> Bool {
-  if is_at_corner(wall, x + 2, y) { return false }
-  if can_bridge(wall, lattice, is_band, x + 4, y) { return true }
+fn Course.prefers_header(self, x: Int) -> Bool {
+  if @is_at_corner(x + 2) { return false }
+  if @can_bridge(x + 4) { return true }
 
-  slide = lattice.falling % 2  // This puts the bond's joints on the lap.
-  bond.has_joint(x + 2 - slide, y)
+  slide = @lattice.falling % 2  // This puts the bond's joints on the lap.
+  @bond.has_joint(x + 2 - slide, @y)
 }
 
 // Whether a brick that starts on the lap at x will be forced: by the lattice, by an edge that's
 // three units on, or by a corner that a stretcher can bridge.
-spec fn forces_brick(wall: Wall, lattice: Lattice, is_band: Bool, x: Int, y: Int) -> Bool {
-  if wants_dark(wall, lattice, is_band, x, y) { return true }
-  if not wall.needs_brick(x + 1, y) or not wall.needs_brick(x + 2, y) { return false }
+spec fn Course.forces_brick(self, x: Int) -> Bool {
+  if @wants_dark(x) { return true }
+  if not @needs_brick(x + 1) or not @needs_brick(x + 2) { return false }
 
-  not wall.needs_brick(x + 3, y)
-    or has_corner(wall, x + 2, y)
-      and not wants_dark(wall, lattice, is_band, x + 2, y)
-      and (not wall.needs_brick(x + 4, y) or wall.needs_brick(x + 5, y))
+  not @needs_brick(x + 3)
+    or @has_corner(x + 2)
+      and not @wants_dark(x + 2)
+      and (not @needs_brick(x + 4) or @needs_brick(x + 5))
 }
 
 // Chooses the brick that starts at x. A closer is weak, so it's only used where the gap beside an
 // edge is a single unit.
-fn next_kind(wall: Wall, bond: Bond, lattice: Lattice, is_band: Bool, x: Int, y: Int) -> Kind {
-  require wall.is_brickwork(x, y)
-  claim every at in x..x + result.width { wall.is_brickwork(at, y) }
-  claim if wall.is_brickwork(x + result.width, y) { is_on_lap(lattice, x + result.width, y) }
-  claim (result == :dark_header) == is_dark(wall, lattice, is_band, x, y)
-  claim every at in x + 1..x + result.width { not is_dark(wall, lattice, is_band, at, y) }
+fn Course.next_kind(self, x: Int) -> Kind {
+  require @is_brickwork(x)
+  claim every at in x..x + result.width { @is_brickwork(at) }
+  claim if @is_brickwork(x + result.width) { @is_on_lap(x + result.width) }
+  claim (result == :dark_header) == @is_dark(x)
+  claim every at in x + 1..x + result.width { not @is_dark(at) }
   claim if result is :closer | :three_quarter {
-    not is_on_lap(lattice, x, y) or not wall.is_brickwork(x + result.width, y)
+    not @is_on_lap(x) or not @is_brickwork(x + result.width)
   }
 
-  claim if is_on_lap(lattice, x, y) and forces_brick(wall, lattice, is_band, x, y) {
-    is_forced(Brick { left: x, kind: result }, wall, y)
-  }
+  claim if @is_on_lap(x) and @forces_brick(x) { @is_forced(Brick { left: x, kind: result }) }
 
   // If it ends off the bond or at a corner, then either it or the next brick is forced.
-  claim if wall.is_brickwork(x + result.width, y)
-      and (not wants_joint(bond, lattice, x + result.width, y)
-        or has_corner(wall, x + result.width, y)) {
-    is_forced(Brick { left: x, kind: result }, wall, y)
-      or forces_brick(wall, lattice, is_band, x + result.width, y)
+  claim if @is_brickwork(x + result.width)
+      and (not @wants_joint(x + result.width) or @has_corner(x + result.width)) {
+    @is_forced(Brick { left: x, kind: result }) or @forces_brick(x + result.width)
   }
 
   claim every at in x + 1..x + result.width {
-    if wants_joint(bond, lattice, at, y) {
-      is_forced(Brick { left: x, kind: result }, wall, y)
-        or not is_on_lap(lattice, x, y) and not wall.is_brickwork(x + result.width, y)
+    if @wants_joint(at) {
+      @is_forced(Brick { left: x, kind: result })
+        or not @is_on_lap(x) and not @is_brickwork(x + result.width)
     }
   }
 
-  room = room_ahead(wall, x, y)
-  if is_dark(wall, lattice, is_band, x, y) { return :dark_header }
-  if room == 1 or is_dark(wall, lattice, is_band, x + 1, y) { return :closer }
-  if is_dark(wall, lattice, is_band, x + 2, y) { return :header }
+  room = @room_ahead(x)
+  if @is_dark(x) { return :dark_header }
+  if room == 1 or @is_dark(x + 1) { return :closer }
+  if @is_dark(x + 2) { return :header }
 
-  match (room, is_on_lap(lattice, x, y)) {
+  match (room, @is_on_lap(x)) {
     (2, _) => :header
     (3, _) => :three_quarter
     (4, false) => :stretcher
     (_, false) => :three_quarter
     (5, true) => :header  // A stretcher would leave room for only a closer.
-    else => if prefers_header(wall, bond, lattice, is_band, x, y) { :header } else { :stretcher }
+    else => if @prefers_header(x) { :header } else { :stretcher }
   }
 }
 
@@ -258,79 +251,63 @@ spec fn end_of(row: [Brick]) -> Int {
   if row.size == 0 { 0 } else { row[row.size - 1].right() }
 }
 
-spec fn is_gap(wall: Wall, from: Int, to: Int, y: Int) -> Bool {
-  from <= to and every x in from..to { not wall.needs_brick(x, y) }
+spec fn Course.is_gap(self, from: Int, to: Int) -> Bool {
+  from <= to and every x in from..to { not @needs_brick(x) }
 }
 
 // Each brick is the one to choose at the first place that's left to fill, until there's none before
 // `end`.
-pub spec fn is_laid_in_turn(
-  row: [Brick],
-  wall: Wall,
-  bond: Bond,
-  lattice: Lattice,
-  is_band: Bool,
-  y: Int,
-  end: Int,
-) -> Bool {
-  is_gap(wall, end_of(row), end, y) and every at, brick in row {
-    is_gap(wall, end_of(row[..at]), brick.left, y)
-      and wall.is_brickwork(brick.left, y)
-      and brick.kind == next_kind(wall, bond, lattice, is_band, brick.left, y)
+pub spec fn is_laid_in_turn(row: [Brick], course: Course, end: Int) -> Bool {
+  course.is_gap(end_of(row), end) and every at, brick in row {
+    course.is_gap(end_of(row[..at]), brick.left)
+      and course.is_brickwork(brick.left)
+      and brick.kind == course.next_kind(brick.left)
   }
 }
 
-// Returns the bricks of row y, from left to right.
-pub fn lay_row(wall: Wall, bond: Bond, lattice: Lattice, is_band: Bool, y: Int) -> List<Brick> {
-  claim fills_exactly(result, wall, y)
+// Returns the course's bricks, from left to right.
+pub fn Course.lay_row(self) -> List<Brick> {
+  claim fills_exactly(result, self)
   claim every x: Int {
-    if has_joint(result, x) { (x + y + lattice.falling) % 2 == 0 }
+    if has_joint(result, x) { (x + @y + @lattice.falling) % 2 == 0 }
   }
 
-  claim places_dark_headers(result, wall, lattice, is_band, y)
-  claim cuts_only_at_edges(result, wall, y)
+  claim places_dark_headers(result, self)
+  claim cuts_only_at_edges(result, self)
   claim closers_only_by_dark(result)
-  claim adds_no_joint(result, wall, bond, lattice, y)
-  claim drops_no_joint(result, wall, bond, lattice, y)
-  claim bridges_corners(result, wall, y)
-  claim is_laid_in_turn(result, wall, bond, lattice, is_band, y, wall.width)
+  claim adds_no_joint(result, self)
+  claim drops_no_joint(result, self)
+  claim bridges_corners(result, self)
+  claim is_laid_in_turn(result, self, @wall.width)
 
   var bricks = List<Brick>(), x = 0
-  while x < wall.width {
+  while x < @wall.width {
     invariant every at: Int {
       bricks.count(brick => brick.left <= at < brick.left + brick.kind.width)
-        == Int(at < x and wall.is_brickwork(at, y))
+        == Int(at < x and @is_brickwork(at))
     }
 
-    invariant if wall.is_brickwork(x - 1, y) and wall.is_brickwork(x, y) {
-      is_on_lap(lattice, x, y)
-    }
-
-    invariant every at in 0..wall.width {
-      bricks.has(Brick { left: at, kind: :dark_header })
-        == (at < x and is_dark(wall, lattice, is_band, at, y))
+    invariant if @is_brickwork(x - 1) and @is_brickwork(x) { @is_on_lap(x) }
+    invariant every at in 0..@wall.width {
+      bricks.has(Brick { left: at, kind: :dark_header }) == (at < x and @is_dark(at))
     }
 
     invariant every brick in bricks {
-      brick.right() <= x
-        and wall.is_brickwork(brick.left, y)
-        and brick.kind == next_kind(wall, bond, lattice, is_band, brick.left, y)
+      brick.right() <= x and @is_brickwork(brick.left) and brick.kind == @next_kind(brick.left)
     }
 
     invariant every brick in bricks {
-      if brick.right() == x
-          and wall.is_brickwork(x, y)
-          and (not wants_joint(bond, lattice, x, y) or has_corner(wall, x, y)) {
-        is_forced(brick, wall, y) or forces_brick(wall, lattice, is_band, x, y)
+      if brick.right() == x and @is_brickwork(x) and (not @wants_joint(x) or @has_corner(x)) {
+        @is_forced(brick) or @forces_brick(x)
       }
     }
 
-    invariant adds_no_joint(bricks, wall, bond, lattice, y) and bridges_corners(bricks, wall, y)
-    invariant drops_no_joint(bricks, wall, bond, lattice, y)
-    invariant x <= wall.width and is_laid_in_turn(bricks, wall, bond, lattice, is_band, y, x)
+    invariant adds_no_joint(bricks, self) and bridges_corners(bricks, self)
+    invariant drops_no_joint(bricks, self)
+    invariant x <= @wall.width and is_laid_in_turn(bricks, self, x)
 
-    if wall.is_brickwork(x, y) {
-      brick = Brick { left: x, kind: next_kind(wall, bond, lattice, is_band, x, y) }
+    if @is_brickwork(x) {
+      brick = Brick { left: x, kind: @next_kind(x) }
       bricks.push(brick)
       x = brick.right()
     } else {

@@ -9,7 +9,7 @@ const odd_lap = Lattice { radius: 50, rising: 51, falling: 51 }
 
 // Writes a row with one letter for each brick.
 fn spell(wall: Wall, bond_name: Str, lattice: Lattice, y: Int, is_band: Bool = false) -> Text {
-  bricks = lay_row(wall, bond_named(bond_name), lattice, is_band, y)
+  bricks = Course { wall, bond: bond_named(bond_name), lattice, y, is_band }.lay_row()
   bricks.map(brick => letter_for(brick.kind.name, brick.kind.width)).join("")
 }
 

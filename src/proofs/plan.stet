@@ -18,16 +18,8 @@ pub proof fn spellings_lay_the_same_bricks(
   if Plan.new(wall, first, radius, bands) returns laid
       and Plan.new(wall, second, radius, bands) returns other {
     prove every y in 0..wall.height { laid.rows[y] == other.rows[y] } by {
-      spellings_lay_the_same_row(
-        laid.rows[y],
-        other.rows[y],
-        wall,
-        first,
-        second,
-        laid.lattice,
-        bands.has(y),
-        y,
-      )
+      spellings_have_the_same_joints(first, second, y)
+      like_courses_lay_the_same_row(laid.rows[y], other.rows[y], laid.course(y), other.course(y))
     }
   }
 }
@@ -52,20 +44,10 @@ pub proof fn bands_change_only_their_rows(
 
   if Plan.new(wall, bond, radius, first) returns laid
       and Plan.new(wall, bond, radius, second) returns other {
-    is_own_spelling(bond)
     prove every y in 0..wall.height {
       if first.has(y) == second.has(y) { laid.rows[y] == other.rows[y] }
     } by {
-      spellings_lay_the_same_row(
-        laid.rows[y],
-        other.rows[y],
-        wall,
-        bond,
-        bond,
-        laid.lattice,
-        first.has(y),
-        y,
-      )
+      like_courses_lay_the_same_row(laid.rows[y], other.rows[y], laid.course(y), other.course(y))
     }
   }
 }

@@ -1,60 +1,45 @@
-// Two spellings of a bond have the same joints, so brick by brick they lead to the same choices.
+// A row depends on its bond only through the joints that it asks for. Two courses that agree on
+// those, and on all else, lead brick by brick to the same choices.
 part of rows
 
-pub proof fn spellings_lay_the_same_row(
-  row: [Brick],
-  other: [Brick],
-  wall: Wall,
-  first: Bond,
-  second: Bond,
-  lattice: Lattice,
-  is_band: Bool,
-  y: Size,
-) {
-  require first.is_spelling_of(second),
-    is_laid_in_turn(row, wall, first, lattice, is_band, y, wall.width),
-    is_laid_in_turn(other, wall, second, lattice, is_band, y, wall.width)
-  claim row == other
-
-  rows_begin_alike(row, other, wall, first, second, lattice, is_band, y, min(row.size, other.size))
+pub spec fn Course.is_like(self, other: Course) -> Bool {
+  @wall == other.wall
+    and @lattice == other.lattice
+    and @y == other.y
+    and @is_band == other.is_band
+    and every x: Int {
+      @bond.asks_for_joint(x, @y) == other.bond.asks_for_joint(x, @y)
+    }
 }
 
-proof fn rows_begin_alike(
+pub proof fn like_courses_lay_the_same_row(
   row: [Brick],
   other: [Brick],
-  wall: Wall,
-  first: Bond,
-  second: Bond,
-  lattice: Lattice,
-  is_band: Bool,
-  y: Size,
-  count: Int,
+  first: Course,
+  second: Course,
 ) {
-  require first.is_spelling_of(second),
+  require first.is_like(second),
+    is_laid_in_turn(row, first, first.wall.width),
+    is_laid_in_turn(other, second, second.wall.width)
+  claim row == other
+
+  rows_begin_alike(row, other, first, second, min(row.size, other.size))
+}
+
+proof fn rows_begin_alike(row: [Brick], other: [Brick], first: Course, second: Course, count: Int) {
+  require first.is_like(second),
     0 <= count <= min(row.size, other.size),
-    is_laid_in_turn(row, wall, first, lattice, is_band, y, wall.width),
-    is_laid_in_turn(other, wall, second, lattice, is_band, y, wall.width)
+    is_laid_in_turn(row, first, first.wall.width),
+    is_laid_in_turn(other, second, second.wall.width)
   claim row[..count] == other[..count]
 
   if count > 0 {
-    rows_begin_alike(row, other, wall, first, second, lattice, is_band, y, count - 1)
-    spec x = row[count - 1].left
-    spellings_choose_alike(wall, first, second, lattice, is_band, x, y)
+    rows_begin_alike(row, other, first, second, count - 1)
+    like_courses_choose_alike(first, second, row[count - 1].left)
   }
 }
 
-proof fn spellings_choose_alike(
-  wall: Wall,
-  first: Bond,
-  second: Bond,
-  lattice: Lattice,
-  is_band: Bool,
-  x: Position,
-  y: Size,
-) {
-  require first.is_spelling_of(second), wall.is_brickwork(x, y)
-  claim next_kind(wall, first, lattice, is_band, x, y)
-    == next_kind(wall, second, lattice, is_band, x, y)
-
-  spellings_have_the_same_joints(first, second, y)
+proof fn like_courses_choose_alike(first: Course, second: Course, x: Position) {
+  require first.is_like(second), first.is_brickwork(x)
+  claim first.next_kind(x) == second.next_kind(x)
 }
