@@ -39,7 +39,8 @@ pub spec fn has_joint(row: [Brick], x: Int) -> Bool {
   row.any(brick => brick.left + brick.kind.width == x) and row.any(brick => brick.left == x)
 }
 
-// A band's headers are in step with the lattice's, except for one that's a pier by itself.
+// A band's headers are in step with the lattice's, except for one that's a pier by itself. The code
+// for this rule is keeps_lap.
 spec fn Course.suits_band(self, x: Int) -> Bool {
   (x - @y - @lattice.rising) % 2 == 0 or not @needs_brick(x - 1) and not @needs_brick(x + 2)
 }
@@ -145,6 +146,11 @@ fn Course.is_on_lap(self, x: Int) -> Bool { (x + @y + @lattice.falling) % 2 == 0
 
 // Whether a header at x would add no joint that's off the lap. Between two edges, it adds none.
 fn Course.keeps_lap(self, x: Int) -> Bool {
+  // This is the rule for a band's headers. Its spec counts from the lattice's rising lines, and the
+  // lap from the falling ones. They agree since x - y and x + y are both odd or both even, and so
+  // are a Lattice's `rising` and `falling`.
+  claim result == @suits_band(x)
+
   @is_on_lap(x) or not @is_brickwork(x - 1) and not @is_brickwork(x + 2)
 }
 
