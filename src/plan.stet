@@ -7,7 +7,7 @@ import ./lintels { lintels_fill_what_bricks_leave, no_brick_is_needed_on_an_open
 import ./rows {
   Brick, Course, Kind, adds_no_joint, bridges_corners, closers_only_by_dark, cuts_only_at_edges,
   drops_no_joint, fills_exactly, places_dark_headers, has_joint, is_laid_in_turn,
-  like_courses_lay_the_same_row,
+  like_courses_lay_the_same_row, closer_has_dark_neighbors,
 }
 import ./shift { best_shift, diamonds_in, has_middle_diamond, is_best_centered }
 import ./wall { Opening, Position, Wall }

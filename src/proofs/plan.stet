@@ -71,6 +71,9 @@ pub proof fn wide_margin_leaves_no_closer(plan: Plan, brick: Brick, y: Int) {
     brick.kind.width == 1
   claim not plan.wall.needs_brick(brick.left - 1, y)
     and not plan.wall.needs_brick(brick.left + 1, y)
+
+  // A brick that met this one would be a dark header, which the margin keeps farther from an edge.
+  closer_has_dark_neighbors(plan.rows[y], plan.course(y), brick)
 }
 
 // Each square of a row that's outside the openings is in just one brick or lintel, and no other

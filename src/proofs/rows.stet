@@ -1,7 +1,23 @@
-// A row depends on its bond only through the joints that it asks for. Two courses that agree on
-// those, and on all else, lead brick by brick to the same choices.
+// Facts about rows that the plan's proofs need.
 part of rows
 
+// Any brickwork beside a closer is in a dark header, and so is outside the borders.
+pub proof fn closer_has_dark_neighbors(row: [Brick], course: Course, closer: Brick) {
+  require fills_exactly(row, course),
+    places_dark_headers(row, course),
+    closers_only_by_dark(row),
+    row.has(closer),
+    closer.kind.width == 1
+
+  spec x = closer.left
+  claim if course.needs_brick(x - 1) { course.wall.may_be_dark(x - 1, course.y) }
+  claim if course.needs_brick(x + 1) { course.wall.may_be_dark(x + 1, course.y) }
+
+  prove row.count(brick => brick.left <= x < brick.left + brick.kind.width) == 1
+}
+
+// A row depends on its bond only through the joints that it asks for. Two courses that agree on
+// those, and on all else, lead brick by brick to the same choices.
 pub spec fn Course.is_like(self, other: Course) -> Bool {
   @wall == other.wall
     and @lattice == other.lattice
