@@ -155,7 +155,7 @@ fn draw_lintel_table(counts: Map<(Int, Int), Int>, top: Int) -> Html {
 
 fn caption_for(plan: Plan) -> Text {
   wall = plan.wall
-  var caption = "Wall {wall.width} by {wall.height} quarter bricks, bond {plan.bond.text()}, diamonds of {plan.lattice.radius + 1} headers a side"
+  var caption = "Wall {wall.width} by {wall.height} quarter bricks, bond {plan.bond.text()}, diamonds of {plan.lattice.diamond_side()} headers a side"
   if wall.borders.plinth > 0 { caption.add(", plinth {wall.borders.plinth}") }
   if wall.borders.top > 0 { caption.add(", top {wall.borders.top}") }
   if wall.borders.margin > 0 { caption.add(", margin {wall.borders.margin}") }

@@ -14,6 +14,17 @@ pub data Point { x: Int, y: Int }
 pub data Lattice { radius: Radius, rising: Int, falling: Int }
   where 0 <= rising < 2 * radius and 0 <= falling < 2 * radius and rising % 2 == falling % 2
 
+// The builder gives a diamond's size as the number of headers along one side. That counts the ones
+// at both ends, where the radius counts the steps between them.
+pub type Side = Int where 3 <= it <= max_length, "has to be from 3 to 1,000,000,000"
+
+pub fn radius_for(side: Side) -> Radius { side - 1 }
+pub fn Lattice.diamond_side(self) -> Int { @radius + 1 }
+
+// A diamond reaches one radius each way from its center, which is the size of a header.
+pub fn Lattice.diamond_width(self) -> Int { 2 * @radius + 2 }
+pub fn Lattice.diamond_height(self) -> Int { 2 * @radius + 1 }
+
 // Whether a point is midway between two rising lines, and midway between two falling ones.
 pub spec fn Lattice.has_center(self, x: Int, y: Int) -> Bool {
   (x - y + @radius - @rising) % (2 * @radius) == 0

@@ -1,6 +1,7 @@
 // Writes a plan as a list of its rows, for a builder to lay from.
 import ./plan { Plan }
 import ./rows { Brick, Kind }
+import ./wall { row_number_at }
 
 // Like bricks that stand side by side.
 data Run { left: Int, kind: Kind, count: Int }
@@ -39,7 +40,7 @@ fn row_line(plan: Plan, y: Int) -> Text {
   entries.sort_by_int(entry => entry.left)
 
   // Whatever lies between them is one gap, however many openings it's made of.
-  var line = "{y + 1}:", x = 0
+  var line = "{row_number_at(y)}:", x = 0
   for entry in entries {
     if x < entry.left { line.add(" ({entry.left - x})") }
     line.add(" {entry.word}")

@@ -1,13 +1,15 @@
-// Reads a wall from the command line, and prints or saves its elevation.
+// Reads a wall from the command line, and prints or saves its picture or its list of rows.
 import cli
 import io
 import system
 import ./bond { Bond }
 import ./elevation
+import ./lattice { Side, radius_for }
 import ./lintels { LintelSize }
 import ./listing
 import ./plan { Plan }
-import ./wall { Borders, Depth, Length, Opening, OpeningKind, Position, Wall, max_area, max_length }
+import ./wall { Borders, Depth, Length, Opening, OpeningKind, Position, RowNumber, Wall, y_of_row }
+import ./warnings { warnings_for }
 
 // Lays a brick wall with a lattice of dark diamonds, and draws it as SVG. Lengths and heights are
 // in quarter bricks from the bottom left corner. A brick is 4 long, 2 wide and 1 high.
@@ -22,7 +24,7 @@ data Options {
   top: Depth = 0,             // rows at the top with no dark headers
   margin: Depth = 0,          // units with no dark headers by each end, opening and lintel
   lintel: LintelSize?,        // a lintel on each opening: BEARING past each side, and ROWS high
-  bands: List<Row>,           // a row of dark headers, from 1 at the bottom, kept out of borders
+  bands: List<RowNumber>,     // a row of dark headers, from 1 at the bottom, kept out of borders
   rows: Bool,                 // list each row's bricks as text, in place of the SVG
   out: cli.File?,             // where to save the SVG or the list, if not to standard output
 }
@@ -35,9 +37,6 @@ Options is cli.Cli {
   bands as "--band ROW",
   out as "-o --out FILE"
 }
-
-type Side = Int where 3 <= it <= max_length, "has to be from 3 to 1,000,000,000"
-type Row = Int where 1 <= it <= max_length, "has to be from 1 to the wall's height"
 
 type Door { opening: Opening }
 type Window { opening: Opening }
@@ -80,51 +79,60 @@ fn read_opening(kind: OpeningKind, left: Str, bottom: Str, width: Str, height: S
   }
 }
 
+fn wall_from(options: Options) -> Wall {
+  openings = options.doors.map(door => door.opening) + options.windows.map(window => window.opening)
+  borders = Borders { plinth: options.plinth, top: options.top, margin: options.margin }
+  Wall(options.width, options.height, openings, borders, options.lintel)
+}
+
+type BandAboveWall { band: RowNumber, top_row: RowNumber }
+
+BandAboveWall is Shown {
+  fn text(self) -> Text {
+    "--band {@band} is above the wall's top row, which is {@top_row}"
+  }
+}
+
+fn bands_from(options: Options) -> Set<Int> {
+  var bands = Set<Int>()
+  for band in options.bands {
+    if band > options.height { fail BandAboveWall { band, top_row: options.height } }
+    bands.add(y_of_row(band))
+  }
+
+  bands
+}
+
+fn plan_from(options: Options) -> Plan {
+  garden_wall = wall_from(options)  // A fault in the wall is refused before one in the bands.
+  Plan(garden_wall, options.bond, radius_for(options.diamond), bands_from(options))
+}
+
+// The message for a failed write gives the case's name.
+type Output = picture | list
+
+fn Output.render(self, laid: Plan) -> Text {
+  match self {
+    :picture => elevation.draw(laid)
+    :list => listing.write(laid)
+  }
+}
+
 fn report_error(exit_code: u8, message: Str) -> u8 {
   io.report(exit_code, "diamonds: {system.unquoted_line(message)}")
 }
 
 fn main() -> u8 {
   options = cli.read<Options>("diamonds", reject_repeats: true) catch e { return cli.report(e) }
-  openings = options.doors.map(door => door.opening) + options.windows.map(window => window.opening)
-  borders = Borders { plinth: options.plinth, top: options.top, margin: options.margin }
-  garden_wall = Wall(options.width, options.height, openings, borders, options.lintel) catch e {
-    return report_error(2, match e {
-      :too_large => "the wall is too large: its width times its height may be at most {max_area.with_commas()}. Sizes are in quarter bricks and rows"
-      :outside(opening) => "{opening.text()} goes past the edge of the wall"
-      :overlap(first, second) => "{first.text()} overlaps {second.text()}"
-      :no_row_between_borders => "the plinth and the top border leave no row between them"
-      :lintel_outside(opening) => "the lintel of {opening.text()} goes past the edge of the wall"
-      :lintel_in_opening(opening, other) => "the lintel of {opening.text()} overlaps {other.text()}"
-      :lintels_overlap(opening, other) => "the lintel of {opening.text()} overlaps that of {other.text()}, which starts in another row"
-    })
+  laid = plan_from(options) catch refusal { return report_error(2, "{refusal}") }
+
+  output = if options.rows { Output.list } else { Output.picture }
+  text = output.render(laid)
+  io.save_or_print(options.out?.path(), add => add(text)) catch e {
+    return report_error(1, "couldn't write the {output.name}: {e}")
   }
 
-  if options.bands.first_where(row => row > options.height) is some(row) {
-    return report_error(2, "--band {row} is above the wall's top row, which is {options.height}")
-  }
-
-  bands = Set.of(options.bands.map(row => row - 1))
-  laid = Plan(garden_wall, options.bond, options.diamond - 1, bands)
-  (name, output) = if options.rows {
-    ("list", listing.write(laid))
-  } else {
-    ("picture", elevation.draw(laid))
-  }
-
-  io.save_or_print(options.out?.path(), add => add(output)) catch e {
-    return report_error(1, "couldn't write the {name}: {e}")
-  }
-
-  if laid.complete_diamonds == 0 {
-    io.print_error(
-      "diamonds: no shift leaves a diamond complete. One is {2 * options.diamond} wide and {2 * options.diamond - 1} high"
-    )
-  }
-
-  for y in laid.empty_bands() {
-    io.print_error("diamonds: --band {y + 1} has no room for a dark header")
-  }
+  for warning in warnings_for(laid) { io.print_error("diamonds: {warning}") }
 
   0
 }

@@ -16,6 +16,13 @@ pub type Length = Int where 1 <= it <= max_length, "has to be from 1 to 1,000,00
 pub type Position = Int where 0 <= it <= max_length
 pub type Depth = Int where 0 <= it <= max_length, "has to be from 0 to 1,000,000,000"
 
+// The builder numbers the rows from 1. The code knows a row by y, the height of its underside,
+// which starts at 0.
+pub type RowNumber = Int where 1 <= it <= max_length, "has to be from 1 to the wall's height"
+
+pub fn y_of_row(number: RowNumber) -> Int { number - 1 }
+pub fn row_number_at(y: Int) -> Int { y + 1 }
+
 pub type OpeningKind = door | window
 
 pub data Opening {
@@ -80,6 +87,20 @@ pub type WallError =
   | lintel_outside(Opening)
   | lintel_in_opening(Opening, Opening)  // The first one's lintel overlaps the second.
   | lintels_overlap(Opening, Opening)
+
+pub WallError is Shown {
+  fn text(self) -> Text {
+    match self {
+      :too_large => "the wall is too large: its width times its height may be at most {max_area.with_commas()}. Sizes are in quarter bricks and rows"
+      :outside(opening) => "{opening.text()} goes past the edge of the wall"
+      :overlap(first, second) => "{first.text()} overlaps {second.text()}"
+      :no_row_between_borders => "the plinth and the top border leave no row between them"
+      :lintel_outside(opening) => "the lintel of {opening.text()} goes past the edge of the wall"
+      :lintel_in_opening(opening, other) => "the lintel of {opening.text()} overlaps {other.text()}"
+      :lintels_overlap(opening, other) => "the lintel of {opening.text()} overlaps that of {other.text()}, which starts in another row"
+    }
+  }
+}
 
 // Openings may touch each other and the wall's edges, but may not cross them.
 pub fn Wall.new(
