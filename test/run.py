@@ -5,6 +5,7 @@ import os
 import re
 import subprocess
 from collections import Counter
+from dataclasses import dataclass, replace
 from pathlib import Path
 from xml.etree import ElementTree
 
@@ -21,6 +22,39 @@ KINDS = {
 }
 
 
+@dataclass(frozen=True, kw_only=True)
+class Wall:
+    """What the builder asks for."""
+
+    width: int
+    height: int
+    openings: tuple = ()  # Each is (left, bottom, width, height).
+    bond: str = "LS"
+    diamond: int = 7
+    plinth: int = 0
+    top: int = 0
+    margin: int = 0
+    lintel: tuple | None = None  # (bearing, rows)
+    bands: tuple = ()
+
+    def arguments(self):
+        names = ("width", "height", "bond", "diamond", "plinth", "top", "margin")
+        arguments = [f"--{name}={getattr(self, name)}" for name in names]
+        for x, y, w, h in self.openings:
+            arguments.append(f"--door={x},{w},{h}" if y == 0 else f"--window={x},{y},{w},{h}")
+        if self.lintel:
+            bearing, rows = self.lintel
+            arguments.append(f"--lintel={bearing},{rows}")
+        return arguments + [f"--band={row}" for row in self.bands]
+
+
+def run(wall, *options, exit_code=0):
+    command = [os.environ["PROGRAM"], *wall.arguments(), *options]
+    outcome = subprocess.run(command, capture_output=True, text=True, timeout=60)
+    assert outcome.returncode == exit_code, outcome.stderr
+    return outcome
+
+
 def squares(rects, grown=0):
     return [
         (x + i, y + j)
@@ -28,6 +62,27 @@ def squares(rects, grown=0):
         for i in range(-grown, w + grown)
         for j in range(-grown, h + grown)
     ]
+
+
+class Picture:
+    """What the program's SVG of a wall shows."""
+
+    def __init__(self, wall):
+        run(wall, "-o", "wall.svg")
+        root = ElementTree.parse("wall.svg").getroot()
+        self.bricks = [
+            (rect.get("class"), *(int(rect.get(name)) for name in ("x", "y", "width")))
+            for rect in root.iter(SVG + "rect")
+            if rect.get("class") not in (None, "lintel")
+        ]
+        self.lintels = [
+            tuple(int(rect.get(name)) for name in ("x", "y", "width", "height"))
+            for rect in root.iter(SVG + "rect")
+            if rect.get("class") == "lintel"
+        ]
+        self.texts = [text.text for text in root.iter(SVG + "text")]
+        self.counts = Counter(kind for kind, *_ in self.bricks)
+        self.dark = {(x, y) for kind, x, y, _ in self.bricks if kind == "dark_header"}
 
 
 def read_rows(lines, width):
@@ -47,128 +102,175 @@ def read_rows(lines, width):
     return pieces
 
 
-def check(width, height, openings, bond, side, plinth=0, top=0, margin=0, lintel=None, bands=()):
-    """Each opening is (left, bottom, width, height). Returns the number of complete diamonds."""
-    command = [os.environ["PROGRAM"], f"--width={width}", f"--height={height}", f"--bond={bond}"]
-    for x, y, w, h in openings:
-        command.append(f"--door={x},{w},{h}" if y == 0 else f"--window={x},{y},{w},{h}")
-    command += [f"--diamond={side}", f"--plinth={plinth}", f"--top={top}", f"--margin={margin}"]
-    if lintel:
-        bearing, rows = lintel
-        command.append(f"--lintel={bearing},{rows}")
-    plain_command = command
-    command = command + [f"--band={row}" for row in bands]
-    subprocess.run(command + ["-o", "wall.svg"], check=True, timeout=60)
-
-    root = ElementTree.parse("wall.svg").getroot()
-    bricks = [
-        (rect.get("class"), *(int(rect.get(name)) for name in ("x", "y", "width")))
-        for rect in root.iter(SVG + "rect")
-        if rect.get("class") not in (None, "lintel")
-    ]
-    lintels = [
-        tuple(int(rect.get(name)) for name in ("x", "y", "width", "height"))
-        for rect in root.iter(SVG + "rect")
-        if rect.get("class") == "lintel"
-    ]
-    masonry = set(squares([(0, 0, width, height)])) - set(squares(openings))
-    solid = masonry - set(squares(lintels))
-
-    covered = [(x + i, y) for _, x, y, w in bricks for i in range(w)] + squares(lintels)
+def check_rows(picture, masonry):
+    covered = [(x + i, y) for _, x, y, w in picture.bricks for i in range(w)]
+    covered += squares(picture.lintels)
     assert len(covered) == len(masonry) and set(covered) == masonry, "a row isn't filled exactly"
 
-    if lintel:
-        assert not any((x, y + 1) in solid for x, y in squares(openings)), "a brick is on an opening"
-        ends = [(end, y - 1, bearing, 1) for x, y, w, _ in lintels for end in (x, x + w - bearing)]
-        assert set(squares(ends)) <= masonry, "a lintel's end rests on nothing"
-    else:
-        assert not lintels, "a lintel wasn't asked for"
 
-    joints = {(x, y) for _, x, y, _ in bricks if (x - 1, y) in solid}
+def check_lintels(wall, picture, masonry, brickwork):
+    if not wall.lintel:
+        assert not picture.lintels, "a lintel wasn't asked for"
+        return
+
+    above_openings = {(x, y + 1) for x, y in squares(wall.openings)}
+    assert not above_openings & brickwork, "a brick is on an opening"
+    bearing, _ = wall.lintel
+    for x, y, w, _ in picture.lintels:
+        ends = [(end, y - 1, bearing, 1) for end in (x, x + w - bearing)]
+        assert set(squares(ends)) <= masonry, "a lintel's end rests on nothing"
+
+
+def check_joints_and_cuts(bricks, brickwork):
+    joints = {(x, y) for _, x, y, _ in bricks if (x - 1, y) in brickwork}
     assert not any((x, y + 1) in joints for x, y in joints), "two joints line up"
     assert all(w == 2 for kind, _, _, w in bricks if kind == "dark_header"), "a dark brick is cut"
     assert not any(w % 2 and {(x, y), (x + w, y)} <= joints for _, x, y, w in bricks), "a stray cut"
 
-    radius = side - 1
-    outline = {(s * (radius - abs(j)), j) for j in range(-radius, side) for s in (-1, 1)}
+
+def room_for_dark(wall, picture):
+    """Returns the places for a header's left half, so each edge to its right is one unit nearer."""
+    width, height = wall.width - 2 * wall.margin - 1, wall.height - wall.plinth - wall.top
+    inside = squares([(wall.margin, wall.plinth, width, height)])
+    obstacles = [(x - 1, y, w + 1, h) for x, y, w, h in (*wall.openings, *picture.lintels)]
+    return set(inside) - set(squares(obstacles, grown=wall.margin))
+
+
+def check_borders(picture, room):
+    assert picture.dark <= room, "a dark header is in a border"
+
+
+def check_bands_are_unbroken(wall, picture, room):
+    pairs = ({(x, row - 1), (x + 1, row - 1)} for row in wall.bands for x in range(wall.width))
+    assert all(pair & picture.dark for pair in pairs if pair <= room), "a band is broken"
+
+
+def check_diamonds(wall, picture, room):
+    """Returns the number of complete diamonds."""
+    radius = wall.diamond - 1
+    outline = {(s * (radius - abs(j)), j) for j in range(-radius, radius + 1) for s in (-1, 1)}
 
     def centers(headers):
         tips = ((x, y + radius) for x, y in headers)
         return [(x, y) for x, y in tips if all((x + i, y + j) in headers for i, j in outline)]
 
-    # These are the places for a header's left half, so each edge to its right is one unit nearer.
-    room = set(squares([(margin, plinth, width - 2 * margin - 1, height - plinth - top)]))
-    room -= set(squares([(x - 1, y, w + 1, h) for x, y, w, h in openings + lintels], margin))
-    dark = {(x, y) for kind, x, y, _ in bricks if kind == "dark_header"}
-    assert dark <= room, "a dark header is in a border"
-    pairs = ({(x, row - 1), (x + 1, row - 1)} for row in bands for x in range(width))
-    assert all(pair & dark for pair in pairs if pair <= room), "a band is broken"
-
-    drawn = len(centers(dark))
-    possible = centers(room)
-    by_shift = Counter(((x - y) % (2 * radius), (x + y) % (2 * radius)) for x, y in possible)
+    drawn = len(centers(picture.dark))
+    by_shift = Counter(((x - y) % (2 * radius), (x + y) % (2 * radius)) for x, y in centers(room))
     assert drawn == max(by_shift.values(), default=0), "another shift has more diamonds"
-
-    texts = [text.text.replace(",", "") for text in root.iter(SVG + "text")]
-    assert texts[0].startswith(f"{drawn} complete diamond"), texts[0]
-    counts = Counter(kind for kind, *_ in bricks)
-    sizes = sorted(Counter((w, h) for _, _, w, h in lintels).items())
-    table = texts[texts.index("red") :]
-    expected = [counts[kind] for kind, _ in KINDS.values()] + [len(bricks)] + [n for _, n in sizes]
-    assert table[2::3] == [str(count) for count in expected], table
-    assert table[19::3] == [f"lintel {w} by {h}" for (w, h), _ in sizes], table
-
-    listed = subprocess.check_output(command + ["--rows"], text=True, timeout=60)
-    heading, *lines, total = listed.splitlines()
-    stone = [("lintel", x, y + j, w) for x, y, w, h in lintels for j in range(h)]
-    assert read_rows(lines, width) == sorted(bricks + stone, key=lambda piece: (piece[2], piece[1]))
-    assert heading == next(root.iter(SVG + "text")).text, heading
-    assert total.split() == ["total:"] + [f"{counts[kind]}{key}" for key, (kind, _) in KINDS.items()]
-
-    if bands:
-        plain = subprocess.check_output(plain_command + ["--rows"], text=True, timeout=60)
-        for row, (line, before) in enumerate(zip([heading] + lines, plain.splitlines())):
-            assert row in bands or line == before, line
+    heading = picture.texts[0].replace(",", "")
+    assert heading.startswith(f"{drawn} complete diamond"), heading
     return drawn
 
 
-house = [(52, 0, 18, 32), (14, 16, 18, 15), (90, 16, 18, 15)]
-assert check(122, 43, house, "LS", 7) == 24
-assert check(122, 43, house, "LS", 7, plinth=4, top=2, margin=2, lintel=(2, 2)) == 6
-assert check(122, 43, house, "LS", 7, bands=(43, 1, 16, 17, 33)) == 24
-assert check(122, 43, house, "LS", 7, 4, 2, 2, lintel=(2, 2), bands=(4, 5, 16, 33, 42)) == 6
-assert check(90, 25, [(12, 0, 14, 18), (60, 12, 10, 8)], "L/S", 5) == 31
-assert check(9, 5, [(0, 0, 9, 5)], "L", 1_000) == 0
+def check_table(picture):
+    table = [text.replace(",", "") for text in picture.texts[picture.texts.index("red") :]]
+    sizes = sorted(Counter((w, h) for _, _, w, h in picture.lintels).items())
+    expected = [picture.counts[kind] for kind, _ in KINDS.values()]
+    expected += [len(picture.bricks)] + [count for _, count in sizes]
+    assert table[2::3] == [str(count) for count in expected], table
+    assert table[19::3] == [f"lintel {w} by {h}" for (w, h), _ in sizes], table
 
-# About 300 meters of garden wall, with a hundred openings.
-garden = [(20 + 53 * i, i % 4 * 7, 9 + i % 11, 20) for i in range(100)]
-check(5_400, 48, garden, "LLLS", 9)
-check(5_400, 48, garden, "LLLS", 9, plinth=3, top=1, margin=2, lintel=(3, 2))
 
-# The largest walls that are allowed.
-check(1_000, 500, [], "LS", 7)
-check(500_000, 1, [], "LSLS", 7)
-check(1, 500_000, [], "LS/SL", 7)
-check(1_000, 500, [(100, 0, 300, 200), (500, 50, 400, 150)], "LS", 7, 9, 4, 3, lintel=(50, 20))
+def check_list(wall, picture, listed):
+    heading, *lines, total = listed
+    stone = [("lintel", x, y + j, w) for x, y, w, h in picture.lintels for j in range(h)]
+    pieces = sorted(picture.bricks + stone, key=lambda piece: (piece[2], piece[1]))
+    counts = [f"{picture.counts[kind]}{letter}" for letter, (kind, _) in KINDS.items()]
+    assert read_rows(lines, wall.width) == pieces
+    assert heading == picture.texts[0], heading
+    assert total.split() == ["total:"] + counts
 
-# One that's all bands, in which every other row has a closer at each end.
-command = [os.environ["PROGRAM"], "--width=1000", "--height=500", "--rows"]
-command += [f"--band={row}" for row in range(1, 501)]
-assert subprocess.check_output(command, timeout=60).endswith(b"total: 0L 0S 0T 500Q 249750D\n")
 
-# One that's nearly all plinth, with thousands of bands given from the top down, none of them laid.
-rows = range(1, 20_000)
-command = [os.environ["PROGRAM"], "--width=25", "--height=20000", "--plinth=19999", "--rows"]
-plain = subprocess.run(command, capture_output=True, text=True, check=True, timeout=60)
-command += [f"--band={row}" for row in reversed(rows)]
-banded = subprocess.run(command, capture_output=True, text=True, check=True, timeout=60)
-warnings = "".join(f"diamonds: --band {row} has no room for a dark header\n" for row in rows)
-assert (banded.stdout, banded.stderr) == (plain.stdout, plain.stderr + warnings)
+def check_bands_change_no_other_row(wall, listed):
+    if not wall.bands:
+        return
 
-# One that's given in millimeters is refused, and leaves the last picture as it was.
-before = Path("wall.svg").read_bytes()
-for out in ("wall.svg", "new.svg"):
-    command = [os.environ["PROGRAM"], "--width=10000", "--height=2000", "-o", out]
-    refusal = subprocess.run(command, capture_output=True, text=True, timeout=60)
-    assert (refusal.returncode, refusal.stdout) == (2, "") and "500,000" in refusal.stderr
-assert Path("wall.svg").read_bytes() == before and not Path("new.svg").exists()
+    plain = run(replace(wall, bands=()), "--rows").stdout.splitlines()
+    for row, (line, before) in enumerate(zip(listed[:-1], plain)):  # The totals do change.
+        assert row in wall.bands or line == before, line
+
+
+def check(wall):
+    """Checks a wall's picture and list, and returns the number of complete diamonds."""
+    picture = Picture(wall)
+    listed = run(wall, "--rows").stdout.splitlines()
+    masonry = set(squares([(0, 0, wall.width, wall.height)])) - set(squares(wall.openings))
+    brickwork = masonry - set(squares(picture.lintels))
+    room = room_for_dark(wall, picture)
+
+    check_rows(picture, masonry)
+    check_lintels(wall, picture, masonry, brickwork)
+    check_joints_and_cuts(picture.bricks, brickwork)
+    check_borders(picture, room)
+    check_bands_are_unbroken(wall, picture, room)
+    check_bands_change_no_other_row(wall, listed)
+    check_table(picture)
+    check_list(wall, picture, listed)
+    return check_diamonds(wall, picture, room)
+
+
+def test_house_front():
+    door, windows = (52, 0, 18, 32), ((14, 16, 18, 15), (90, 16, 18, 15))
+    house = Wall(width=122, height=43, openings=(door, *windows))
+    bordered = replace(house, plinth=4, top=2, margin=2, lintel=(2, 2))
+    assert check(house) == 24
+    assert check(bordered) == 6
+    assert check(replace(house, bands=(43, 1, 16, 17, 33))) == 24
+    assert check(replace(bordered, bands=(4, 5, 16, 33, 42))) == 6
+
+
+def test_english_bond():
+    openings = ((12, 0, 14, 18), (60, 12, 10, 8))
+    assert check(Wall(width=90, height=25, openings=openings, bond="L/S", diamond=5)) == 31
+
+
+def test_wall_that_is_all_door():
+    assert check(Wall(width=9, height=5, openings=((0, 0, 9, 5),), bond="L", diamond=1_000)) == 0
+
+
+def test_long_garden_wall():
+    """It's about 300 meters long, with a hundred openings."""
+    openings = tuple((20 + 53 * i, i % 4 * 7, 9 + i % 11, 20) for i in range(100))
+    garden = Wall(width=5_400, height=48, openings=openings, bond="LLLS", diamond=9)
+    check(garden)
+    check(replace(garden, plinth=3, top=1, margin=2, lintel=(3, 2)))
+
+
+def test_largest_walls():
+    largest = Wall(width=1_000, height=500)
+    openings = ((100, 0, 300, 200), (500, 50, 400, 150))
+    check(largest)
+    check(replace(largest, openings=openings, plinth=9, top=4, margin=3, lintel=(50, 20)))
+    check(Wall(width=500_000, height=1, bond="LSLS"))
+    check(Wall(width=1, height=500_000, bond="LS/SL"))
+
+
+def test_wall_that_is_all_bands():
+    """Every other row has a closer at each end."""
+    wall = Wall(width=1_000, height=500, bands=tuple(range(1, 501)))
+    assert run(wall, "--rows").stdout.endswith("total: 0L 0S 0T 500Q 249750D\n")
+
+
+def test_thousands_of_bands_in_the_plinth():
+    """They're given from the top down, and are warned of from the bottom up."""
+    rows = range(1, 20_000)
+    wall = Wall(width=25, height=20_000, plinth=19_999)
+    plain = run(wall, "--rows")
+    banded = run(replace(wall, bands=tuple(reversed(rows))), "--rows")
+    warnings = "".join(f"diamonds: --band {row} has no room for a dark header\n" for row in rows)
+    assert (banded.stdout, banded.stderr) == (plain.stdout, plain.stderr + warnings)
+
+
+def test_wall_given_in_millimeters():
+    """It's refused, and leaves the last picture as it was."""
+    run(Wall(width=100, height=20), "-o", "wall.svg")
+    before = Path("wall.svg").read_bytes()
+    for out in ("wall.svg", "new.svg"):
+        refusal = run(Wall(width=10_000, height=2_000), "-o", out, exit_code=2)
+        assert refusal.stdout == "" and "500,000" in refusal.stderr
+    assert Path("wall.svg").read_bytes() == before and not Path("new.svg").exists()
+
+
+for name, test in list(globals().items()):
+    if name.startswith("test_"):
+        test()
