@@ -18,7 +18,6 @@
 - Every shift of the lattice counts as one that fits, since the bond gives way to it. A stretcher in a dark header's way becomes two headers.
 - A diamond is complete when every header of its outline is there, so a small window that's wholly inside the outline, with its lintel and its margin, doesn't spoil it.
 - How near a shift is to being centered is the distance from the wall's middle to the nearest column of diamonds, plus the distance to the nearest row of them. If shifts tie on that and on their complete diamonds, any of them may win.
-- If no shift leaves a diamond complete, the wall is still drawn or listed, with a warning on standard error. The exit code is 0.
 - The bond starts at the wall's left end, and runs on behind the openings and through the borders, where it slides with the rest. Every other row is moved along by about half its shortest repeat, and always by an odd number, so even a bond of only stretchers laps by a quarter.
 - Where a stretcher and a header would both do, the row takes the one that bridges the corner of an opening. A stretcher isn't split for a corner that can't be bridged.
 - Openings may touch each other and the wall's edges. But with `--lintel`, one that's partly under other openings and partly under wall is refused, since its lintel would overlap them.

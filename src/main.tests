@@ -6,6 +6,26 @@ import ./samples { bond_named }
 // Lets the scene run the real main on a simulated machine.
 pub fn with_tool(scene: fn()) { scenarios.run(main, autostart: false, scene) }
 
+test "the README's first wall is listed as it's shown there" with scenarios {
+  with_tool(() => {
+    stdout = """
+      1 complete diamond
+      1: T S D S T (6) T D 2S T
+      2: 2S 2D 2S (6) S 2D 2S D
+      3: T D S D T (6) Q D S D S D Q
+      4: 2D L 2D (6) D 2S 2D S
+      5: Q D 3S D [8] L S D T
+      6: 2D L 2D 2S 2D 2S 2D S
+      7: T D S D S D S D S D S D S D Q
+      8: 2S 2D 2S 2D L 2D 2S D
+      9: T S D L S D 3S D 2S T
+      total: 5L 45S 10T 4Q 47D\n
+      """
+    expect run_command("--width 30 --height 9 --diamond 5 --door 12,6,4 --lintel 1,1 --rows")
+      == CommandResult { stdout }
+  })
+}
+
 test "the help gives the options for borders, lintels, bands and the list" with scenarios {
   with_tool(() => {
     help = run_command("--help").stdout
