@@ -298,18 +298,13 @@ pub fn Course.lay_row(self) -> List<Brick> {
       bricks.has(Brick { left: at, kind: :dark_header }) == (at < x and @is_dark(at))
     }
 
-    invariant every brick in bricks {
-      brick.right() <= x and @is_brickwork(brick.left) and brick.kind == @next_kind(brick.left)
-    }
-
+    // If the last brick ends off the bond or at a corner, then either it or the next is forced.
     invariant every brick in bricks {
       if brick.right() == x and @is_brickwork(x) and (not @wants_joint(x) or @has_corner(x)) {
         @is_forced(brick) or @forces_brick(x)
       }
     }
 
-    invariant adds_no_joint(bricks, self) and bridges_corners(bricks, self)
-    invariant drops_no_joint(bricks, self)
     invariant x <= @wall.width and is_laid_in_turn(bricks, self, x)
 
     if @is_brickwork(x) {

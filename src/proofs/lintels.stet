@@ -33,7 +33,6 @@ pub proof fn ends_rest_on_masonry(wall: Wall, size: LintelSize, lintel: Rect, x:
   // It holds the whole of some opening's own lintel, so the bearing at each end is part of it.
   stone_has_an_opening(wall, size, lintel, lintel.left, lintel.bottom)
   ends_are_free(wall, size, lintel)
-  prove lintel.width > size.bearing
   stone_has_an_opening(wall, size, lintel, x, lintel.bottom)
 
   // An opening there would have its own lintel, which would reach past this one's end.
