@@ -271,8 +271,8 @@ pub spec fn is_laid_in_turn(row: [Brick], course: Course, end: Int) -> Bool {
   }
 }
 
-// Returns the course's bricks, from left to right.
-pub fn Course.lay_row(self) -> List<Brick> {
+// Returns the course's bricks, from left to right. It's inline for the sake of very tall walls.
+pub inline fn Course.lay_row(self) -> List<Brick> {
   claim fills_exactly(result, self)
   claim every x: Int {
     if has_joint(result, x) { (x + @y + @lattice.falling) % 2 == 0 }
